@@ -1,0 +1,90 @@
+// Holds the topic of every token, and the counts that follow from those. Only this module can
+// change them, so its claims hold whatever topics a sampler proposes.
+
+// One occurrence of a word in a document, and the topic that it's in for now.
+pub data Token { document: Size, word: Size, topic: Size }
+
+pub type Tally {
+  // For each word, the topic that it's anchored to, if any.
+  pub readonly anchors: List<Size?>,
+  pub readonly tokens: List<Token>,
+  // How many tokens each topic has: in all, of each word, and in each document.
+  pub readonly by_topic: List<Size>,
+  pub readonly by_word: List<List<Size>>,
+  pub readonly by_document: List<List<Size>>,
+}
+  claim @anchors.size == @by_word.size
+  claim every row in @by_word { row.size == @by_topic.size }
+  claim every row in @by_document { row.size == @by_topic.size }
+  claim every token in @tokens {
+    token.document < @by_document.size
+      and token.word < @by_word.size
+      and token.topic < @by_topic.size
+  }
+  // Every token of an anchored word is in that word's topic.
+  claim every token in @tokens {
+    if @anchors[token.word] is some(topic) { token.topic == topic }
+  }
+  // The topics' counts add up to the number of tokens.
+  claim @by_topic.sum() == @tokens.size
+  // Each count is what a recount of the tokens would give.
+  claim every topic, count in @by_topic { count == @tokens.count(token => token.topic == topic) }
+  claim every word, row in @by_word {
+    every topic, count in row {
+      count == @tokens.count(token => token.word == word and token.topic == topic)
+    }
+  }
+  claim every document, row in @by_document {
+    every topic, count in row {
+      count == @tokens.count(token => token.document == document and token.topic == topic)
+    }
+  }
+
+pub fn Tally.new(topic_count: Size, document_count: Size, take anchors: List<Size?>) -> Tally {
+  claim result.tokens.is_empty() and result.anchors == old anchors
+  claim result.by_topic.size == topic_count and result.by_document.size == document_count
+
+  zeros = List.filled(topic_count, Size(0))
+  Tally {
+    by_word: List.filled(anchors.size, zeros),
+    by_document: List.filled(document_count, zeros),
+    by_topic: zeros,
+    anchors,
+    tokens: [],
+  }
+}
+
+// Whether the token's document, word and topic exist, and its word may be in that topic.
+pub fn Tally.admits(self, token: Token) -> Bool {
+  token.document < @by_document.size
+    and token.word < @by_word.size
+    and token.topic < @by_topic.size
+    and (@anchors[token.word] else token.topic) == token.topic
+}
+
+pub fn Tally.add(edit self, token: Token) {
+  require @admits(token)
+  claim @tokens == old @tokens + [token]
+
+  @tokens.push(token)
+  @by_topic[token.topic] += 1
+  @by_word[token.word][token.topic] += 1
+  @by_document[token.document][token.topic] += 1
+}
+
+// Moves the token at a position to a topic.
+pub fn Tally.reassign(edit self, at: Size, topic: Size) {
+  require at < @tokens.size, topic < @by_topic.size, @anchors[@tokens[at].word] is none
+  claim @tokens == (old @tokens).with_item_at(at, Token { ..old @tokens[at], topic })
+
+  token = @tokens[at]
+  @tokens[at].topic = topic
+  move_one(edit @by_topic, token.topic, topic)
+  move_one(edit @by_word[token.word], token.topic, topic)
+  move_one(edit @by_document[token.document], token.topic, topic)
+}
+
+fn move_one(edit counts: List<Size>, from: Size, to: Size) {
+  counts[from] -= 1
+  counts[to] += 1
+}
