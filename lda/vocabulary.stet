@@ -1,0 +1,53 @@
+// Chooses the words that a model keeps, and numbers them.
+
+import ./options { Options }
+
+pub type Vocabulary { pub readonly words: List<Text>, ids: Map<Text, Size> }
+  // A word's id is its position in `words`.
+  claim every id, word in @words { @ids.get(word) == id }
+  claim every word, id in @ids { id < @words.size and @words[id] == word }
+
+// Numbers the words in the order given, skipping any repeats.
+pub fn Vocabulary.of(words: [Text]) -> Vocabulary {
+  var vocabulary = Vocabulary { words: [], ids: Map() }
+  for word in words { vocabulary.add(word) }
+  vocabulary
+}
+
+fn Vocabulary.add(edit self, word: Str) {
+  if @ids.has(word) { return }
+  @ids[word] = @words.size
+  @words.push(word)
+}
+
+pub fn Vocabulary.id_of(self, word: Str) -> Size? { @ids.get(word) }
+
+// Returns the words that the options keep, in the order that they first appear.
+pub fn Vocabulary.choose(documents: [List<Text>], options: Options) -> Vocabulary {
+  stop_words = Set.of(options.stop_words)
+  var kept = List<Text>()
+  for word, frequency in document_frequencies(documents) {
+    if not stop_words.has(word) and is_in_range(frequency, documents.size, options) {
+      kept.push(word)
+    }
+  }
+
+  Vocabulary.of(kept)
+}
+
+// Whether a word that's in `frequency` documents is neither too rare nor too common.
+fn is_in_range(frequency: Int, document_count: Size, options: Options) -> Bool {
+  // Multiplying the share instead would drop a word that's just at it, as 0.29 * 100 is under 29.
+  share = F64(frequency) / F64(document_count)
+  frequency >= options.min_documents and share <= options.max_document_share
+}
+
+// Counts the documents that each word is in.
+fn document_frequencies(documents: [List<Text>]) -> Map<Text, Int> {
+  var frequencies = Map<Text, Int>()
+  for document in documents {
+    for word in Set.of(document) { frequencies.increment(word) }
+  }
+
+  frequencies
+}
