@@ -72,6 +72,17 @@ pub fn Tally.add(edit self, token: Token) {
   @by_document[token.document][token.topic] += 1
 }
 
+// Whether two tallies differ in nothing but which topics their tokens are in.
+pub spec fn Tally.has_same_corpus(self, other: Tally) -> Bool {
+  @anchors == other.anchors
+    and @by_topic.size == other.by_topic.size
+    and @by_document.size == other.by_document.size
+    and @tokens.size == other.tokens.size
+    and every at, token in @tokens {
+      token.word == other.tokens[at].word and token.document == other.tokens[at].document
+    }
+}
+
 // Moves the token at a position to a topic.
 pub fn Tally.reassign(edit self, at: Size, topic: Size) {
   require at < @tokens.size, topic < @by_topic.size, @anchors[@tokens[at].word] is none
