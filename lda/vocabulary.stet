@@ -22,6 +22,15 @@ fn Vocabulary.add(edit self, word: Str) {
 
 pub fn Vocabulary.id_of(self, word: Str) -> Size? { @ids.get(word) }
 
+pub fn Vocabulary.has(self, word: Str) -> Bool { @ids.has(word) }
+
+// Returns the id of each token's word, leaving out the tokens whose words aren't kept.
+pub fn Vocabulary.ids_of(self, tokens: [Text]) -> List<Size> {
+  claim result.size == tokens.count(word => @has(word))
+
+  tokens.filter_map(word => @id_of(word))
+}
+
 // Returns the words that the options keep, in the order that they first appear.
 pub fn Vocabulary.choose(documents: [List<Text>], options: Options) -> Vocabulary {
   stop_words = Set.of(options.stop_words)
