@@ -6,12 +6,15 @@
 pub module
 
 import random
+import ./lda/anchors
 import ./lda/options as settings
 import ./lda/sampler { Priors }
 import ./lda/start
 import ./lda/tally { Tally }
 import ./lda/vocabulary { Vocabulary }
 
+pub type Anchor = settings.Anchor
+pub type BadAnchor = anchors.BadAnchor
 pub type Options = settings.Options
 pub type Prior = settings.Prior
 pub type Share = settings.Share
@@ -28,14 +31,26 @@ pub type Model {
   claim @tally.by_word.size == @vocabulary.words.size
 
 // Makes a model that isn't trained yet. It keeps `rng`, and takes all its random numbers from that.
-pub fn Model.new(documents: [List<Text>], options: Options, take rng: random.Rng) -> Model {
-  claim result.topic_count() == options.topic_count and result.document_count() == documents.size
+pub fn Model.new(documents: [List<Text>], options: Options, take rng: random.Rng) -> Model
+    fails BadAnchor {
+  claim if options.anchors.is_empty() { succeeds }
+  claim if succeeds {
+    result.topic_count() == options.topic_count and result.document_count() == documents.size
+  }
 
   // Every token of a word that's kept is counted.
-  claim result.token_count() == documents.sum(tokens => tokens.count(word => result.has_word(word)))
+  claim if succeeds {
+    result.token_count() == documents.sum(tokens => tokens.count(word => result.has_word(word)))
+  }
+
+  // The model has every anchor that was asked for.
+  claim if succeeds {
+    every anchor in options.anchors { result.anchor_of(anchor.word) == anchor.topic }
+  }
 
   vocabulary = Vocabulary.choose(documents, options)
-  tally = start.first_tally(documents, vocabulary, options.topic_count, edit rng)
+  anchored = anchors.by_word(vocabulary, options)
+  tally = start.first_tally(documents, vocabulary, anchored, options.topic_count, edit rng)
   priors = Priors { alpha: options.alpha, beta: options.beta }
   Model { vocabulary, tally, priors, rng, sweeps: 0 }
 }
@@ -63,6 +78,9 @@ pub fn Model.token_count(self) -> Size { @tally.tokens.size }
 // Whether the word was in the documents, and was kept.
 pub fn Model.has_word(self, word: Str) -> Bool { @vocabulary.has(word) }
 
+// The topic that a word is anchored to, if any.
+pub fn Model.anchor_of(self, word: Str) -> Size? { @tally.anchors[try @vocabulary.id_of(word)] }
+
 // How many tokens each topic has.
 pub fn Model.counts(self) -> [Size] {
   // The topics' counts add up to exactly the number of tokens kept.
@@ -74,6 +92,11 @@ pub fn Model.counts(self) -> [Size] {
 // How many of a word's tokens each topic has, or none if the word wasn't kept.
 pub fn Model.counts_of_word(self, word: Str) -> [Size]? {
   claim (result is not none) == @has_word(word)
+
+  // An anchored word has no token in any other topic.
+  claim if result is some(counts) and @anchor_of(word) is some(anchor) {
+    every topic, count in counts { topic == anchor or count == 0 }
+  }
 
   @tally.by_word[try @vocabulary.id_of(word)]
 }

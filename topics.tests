@@ -10,6 +10,16 @@ fn spelled(documents: [List<Word>]) -> List<List<Text>> {
   documents.map(words => words.map(word => "w{word}"))
 }
 
+// Makes a model of generated documents. If any has w1, that's anchored to the last topic.
+fn generated(words: [List<Word>], topic_count: TopicCount, seed: u8) -> Model {
+  var options = Options { topic_count, alpha: 0.4, beta: 0.2 }
+  if words.any(document => document.has(1)) {
+    options.anchors.push(Anchor { word: "w1", topic: topic_count - 1 })
+  }
+
+  Model.new(spelled(words), options, random.new(seed))
+}
+
 fn trained(documents: [List<Text>], options: Options = three_topics, seed: Int = 1) -> Model {
   var model = Model.new(documents, options, random.new(seed))
   model.train(100)
@@ -59,8 +69,8 @@ test "a run that pauses ends as one that doesn't" (
   topic_count: FewTopics,
   seed: u8,
 ) {
-  var whole = Model.new(spelled(words), Options { topic_count }, random.new(seed))
-  var paused = Model.new(spelled(words), Options { topic_count }, random.new(seed))
+  var whole = generated(words, topic_count, seed)
+  var paused = generated(words, topic_count, seed)
   before = each(0..=4)
   whole.train(4)
   paused.train(before)
@@ -77,4 +87,58 @@ test "other random numbers give another run" {
 test "a model with no tokens trains, and counts nothing" {
   model = trained(each([], samples.documents(" | ")))
   expect model.token_count() == 0 and model.counts() == [0, 0, 0]
+}
+
+test "anchored words stay apart, though their documents pull them together" {
+  anchored = [Anchor { word: "sea0", topic: 0 }, Anchor { word: "sea1", topic: 2 }]
+  documents = samples.themed_documents()
+  var model = Model.new(documents, Options { ..three_topics, anchors: anchored }, random.new(1))
+  for _ in 0..30 {
+    for anchor in anchored {
+      var expected = List.filled(3, Size(0))
+      expected[anchor.topic] = documents.sum(tokens => tokens.count(word => word == anchor.word))
+      expect model.counts_of_word(anchor.word) == expected
+    }
+
+    model.train(1)
+  }
+}
+
+test "an anchor draws its whole theme to its topic" {
+  anchored = [Anchor { word: "sea0", topic: 2 }, Anchor { word: "sky0", topic: 0 }]
+  options = Options { ..three_topics, anchors: anchored }
+  model = trained(samples.themed_documents(), options, seed: each(0..10))
+  for document in 0..30 {
+    expect main_topic(model, document) == [2, 0, 1][document % 3]
+  }
+}
+
+test "an anchored word is kept, however rare or common it is" {
+  model = trained(samples.documents("all any one | all any two"), Options {
+    topic_count: 2,
+    anchors: [Anchor { word: "all", topic: 0 }, Anchor { word: "one", topic: 1 }],
+    min_documents: 2,
+    max_document_share: 0.5,
+  })
+
+  expect model.counts() == [2, 1]
+  expect model.anchor_of("one") == 1 and model.anchor_of("two") is none
+}
+
+fn anchoring(anchored: [Anchor]) -> Model {
+  trained(samples.documents("the sea"), Options {
+    topic_count: 2,
+    anchors: anchored,
+    stop_words: ["the"],
+  })
+}
+
+test "an anchor that can't be kept is refused" {
+  sea = Anchor { word: "sea", topic: 1 }
+  expect anchoring([sea, sea]).counts() == [0, 1]
+  expect anchoring([sea, Anchor { ..sea, topic: 0 }]) fails :second_topic(_)
+  expect anchoring([Anchor { ..sea, topic: 2 }]) fails :no_such_topic(_)
+  expect anchoring([Anchor { ..sea, word: "the" }]) fails :stop_word(_)
+  expect anchoring([Anchor { ..sea, word: "see" }]) fails :not_in_documents(_)
+  expect "{BadAnchor.stop_word(sea)}" == `can't anchor "sea" to topic 1: it's a stop word`
 }

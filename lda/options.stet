@@ -7,8 +7,13 @@ pub type Share = F64 where 0.0 <= it <= 1.0
 // odds of a topic can neither overflow nor round to zero.
 pub type Prior = F64 where 1e-50 <= it <= 1e50
 
+// Keeps every token of a word in one topic, which draws the word's theme to that topic.
+pub data Anchor { word: Text, topic: Size }
+
 pub data Options {
   topic_count: TopicCount,
+  // An anchored word is kept, however rare or common it is.
+  anchors: List<Anchor> = [],
   // The smaller this is, the fewer topics each document tends to have.
   alpha: Prior = 0.1,
   // The smaller this is, the fewer words each topic tends to have.

@@ -34,11 +34,11 @@ pub fn Vocabulary.ids_of(self, tokens: [Text]) -> List<Size> {
 // Returns the words that the options keep, in the order that they first appear.
 pub fn Vocabulary.choose(documents: [List<Text>], options: Options) -> Vocabulary {
   stop_words = Set.of(options.stop_words)
+  anchored = Set.of(options.anchors.map(anchor => anchor.word))
   var kept = List<Text>()
   for word, frequency in document_frequencies(documents) {
-    if not stop_words.has(word) and is_in_range(frequency, documents.size, options) {
-      kept.push(word)
-    }
+    if stop_words.has(word) { continue }
+    if anchored.has(word) or is_in_range(frequency, documents.size, options) { kept.push(word) }
   }
 
   Vocabulary.of(kept)

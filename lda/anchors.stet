@@ -1,0 +1,46 @@
+// Checks the caller's anchors, and looks up their words.
+
+import ./options { Anchor, Options }
+import ./vocabulary { Vocabulary }
+
+// Why an anchor is refused. Ignoring one would leave a topic without the theme that it was meant
+// for.
+pub type BadAnchor =
+  | no_such_topic(Anchor)
+  | stop_word(Anchor)
+  | not_in_documents(Anchor)
+  | second_topic(Anchor)
+
+BadAnchor is Shown {
+  fn text(self) -> Text {
+    (anchor, reason) = match self {
+      :no_such_topic(refused) => (refused, "there's no such topic")
+      :stop_word(refused) => (refused, "it's a stop word")
+      :not_in_documents(refused) => (refused, "no document has that word")
+      :second_topic(refused) => (refused, "it's anchored to another topic too")
+    }
+
+    "can't anchor \"{anchor.word}\" to topic {anchor.topic}: {reason}"
+  }
+}
+
+// Returns the topic that each word of the vocabulary is anchored to, if any.
+pub fn by_word(vocabulary: Vocabulary, options: Options) -> List<Size?> fails BadAnchor {
+  claim if succeeds { result.size == vocabulary.words.size }
+  claim if succeeds {
+    every anchor in options.anchors {
+      vocabulary.id_of(anchor.word) is some(word) and result[word] == anchor.topic
+    }
+  }
+
+  var topics: List<Size?> = List.filled(vocabulary.words.size, none)
+  for anchor in options.anchors {
+    if anchor.topic >= options.topic_count { fail :no_such_topic(anchor) }
+    if options.stop_words.has(anchor.word) { fail :stop_word(anchor) }
+    word = vocabulary.id_of(anchor.word) else fail :not_in_documents(anchor)
+    if topics[word] is some(first) and first != anchor.topic { fail :second_topic(anchor) }
+    topics[word] = anchor.topic
+  }
+
+  topics
+}
