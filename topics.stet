@@ -12,6 +12,7 @@ import ./lda/sampler { Priors }
 import ./lda/start
 import ./lda/tally { Tally }
 import ./lda/vocabulary { Vocabulary }
+import ./lda/ranking
 
 pub type Anchor = settings.Anchor
 pub type BadAnchor = anchors.BadAnchor
@@ -19,6 +20,15 @@ pub type Options = settings.Options
 pub type Prior = settings.Prior
 pub type Share = settings.Share
 pub type TopicCount = settings.TopicCount
+
+// A word, with the number of its tokens that are in a topic.
+pub data TopicWord { word: Text, count: Size }
+
+pub data Topic {
+  token_count: Size,
+  // The most distinctive come first.
+  words: List<TopicWord>,
+}
 
 pub type Model {
   vocabulary: Vocabulary,
@@ -106,4 +116,17 @@ pub fn Model.counts_of_document(self, document: Size) -> [Size] {
   require document < @document_count()
 
   @tally.by_document[document]
+}
+
+// Describes each topic, with up to `word_limit` of its words.
+pub fn Model.topics(self, word_limit: Size = 10) -> List<Topic> {
+  List.filled_by(@topic_count(), topic => Topic {
+    token_count: @tally.by_topic[topic],
+    words: @topic_words(topic, word_limit),
+  })
+}
+
+fn Model.topic_words(self, topic: Size, limit: Size) -> List<TopicWord> {
+  ranking.distinctive(@tally, topic, limit)
+    .map(word => TopicWord { word: @vocabulary.words[word], count: @tally.by_word[word][topic] })
 }

@@ -142,3 +142,17 @@ test "an anchor that can't be kept is refused" {
   expect anchoring([Anchor { ..sea, word: "see" }]) fails :not_in_documents(_)
   expect "{BadAnchor.stop_word(sea)}" == `can't anchor "sea" to topic 1: it's a stop word`
 }
+
+test "a topic's words are those of its theme, and not one that's in every document" {
+  documents = samples.themed_documents().map(tokens => tokens + samples.tokens("the the the the"))
+  model = trained(documents)
+  for document, theme in samples.themes {
+    number = main_topic(model, document)
+    topic = model.topics(word_limit: 5)[number]
+    expect topic.token_count == model.counts()[number] and topic.words.size == 5
+    for entry in topic.words {
+      expect entry.word.starts_with(theme)
+      expect model.counts_of_word(entry.word) is some(counts) and counts[number] == entry.count
+    }
+  }
+}
