@@ -7,6 +7,7 @@ pub module
 
 import random
 import ./lda/anchors
+import ./lda/coherence
 import ./lda/options as settings
 import ./lda/sampler { Priors }
 import ./lda/start
@@ -21,6 +22,10 @@ pub type Prior = settings.Prior
 pub type Share = settings.Share
 pub type TopicCount = settings.TopicCount
 
+// How much more often a topic's ten leading words share a document than chance would have it.
+// It's -1 if they never do, 0 at chance, and 1 if they're never apart.
+pub type Coherence = F64 where -1.0 <= it <= 1.0
+
 // A word, with the number of its tokens that are in a topic.
 pub data TopicWord { word: Text, count: Size }
 
@@ -28,6 +33,9 @@ pub data Topic {
   token_count: Size,
   // The most distinctive come first.
   words: List<TopicWord>,
+  // This is none if the topic has fewer than two words.
+  coherence: Coherence?,
+  is_incoherent: Bool,
 }
 
 pub type Model {
@@ -118,11 +126,15 @@ pub fn Model.counts_of_document(self, document: Size) -> [Size] {
   @tally.by_document[document]
 }
 
-// Describes each topic, with up to `word_limit` of its words.
-pub fn Model.topics(self, word_limit: Size = 10) -> List<Topic> {
+// Describes each topic, with up to `word_limit` of its words. A topic is flagged as incoherent if
+// its coherence is under `min_coherence`, or if it has too few words to have one.
+pub fn Model.topics(self, word_limit: Size = 10, min_coherence: Coherence = 0.1) -> List<Topic> {
+  scores = coherence.by_topic(@tally)
   List.filled_by(@topic_count(), topic => Topic {
     token_count: @tally.by_topic[topic],
     words: @topic_words(topic, word_limit),
+    coherence: scores[topic],
+    is_incoherent: not (scores[topic] is some(score) and score >= min_coherence),
   })
 }
 

@@ -156,3 +156,56 @@ test "a topic's words are those of its theme, and not one that's in every docume
     }
   }
 }
+
+// With only one topic, it has every word.
+fn only_topic(text: Str, min_coherence: Coherence = 0.1) -> Topic {
+  model = Model.new(samples.documents(text), Options { topic_count: 1 }, random.new(1))
+  model.topics(min_coherence: min_coherence)[0]
+}
+
+fn is_near(actual: F64?, expected: F64) -> Bool {
+  actual is some(number) and (number - expected).abs() < 1e-9
+}
+
+test "coherence runs from words that never meet to words that are never apart" {
+  expect only_topic("a | b").coherence == -1.0
+  expect only_topic("a b | a").coherence == 0.0
+  expect only_topic("a b | a b").coherence == 0.0
+  model =
+    trained(samples.documents("a b a b | c d c d | a b a b | c d c d"), Options { topic_count: 2 })
+  expect model.topics().all(topic => topic.coherence == 1.0 and not topic.is_incoherent)
+}
+
+test "each pair of words is weighted by their counts" {
+  // The pair a-b has a weight of 3, and the pairs a-c and b-c, which never meet, have 3 and 1.
+  together = F64(1.5).ln() / F64(3.0).ln()
+  expect is_near(only_topic("a a b | a | c").coherence, (3.0 * together - 4.0) / 7.0)
+}
+
+test "empty documents don't make a topic coherent" {
+  expect only_topic("a b | a | | | |").coherence == 0.0
+}
+
+test "a topic is flagged if it's under the least coherence, or has too few words to tell" {
+  expect only_topic("a b | a").is_incoherent
+  expect not only_topic("a b | a", min_coherence: 0.0).is_incoherent
+  topic = only_topic(each("", "a a | a"), min_coherence: -1.0)
+  expect topic.is_incoherent and topic.coherence is none
+}
+
+test "the topics of real themes aren't flagged, and those of random words are" {
+  expect trained(samples.themed_documents()).topics().all(topic => not topic.is_incoherent)
+  var rng = random.new(0)
+  noise = List.filled_by(100, _ => List.filled_by(20, _ => "w{rng.below(60)}"))
+  expect trained(noise).topics().all(topic => topic.is_incoherent)
+}
+
+test "coherence doesn't depend on how many words are listed" (
+  words: List<List<Word>>,
+  topic_count: FewTopics,
+  seed: u8,
+) {
+  model = generated(words, topic_count, seed)
+  expect model.topics(word_limit: 0).map(topic => topic.coherence)
+    == model.topics().map(topic => topic.coherence)
+}
