@@ -7,9 +7,11 @@ pub module
 
 import random
 import ./lda/anchors
+import ./lda/blend as blends
 import ./lda/coherence
 import ./lda/options as settings
 import ./lda/sampler { Priors }
+import ./lda/search
 import ./lda/start
 import ./lda/tally { Tally }
 import ./lda/vocabulary { Vocabulary }
@@ -17,6 +19,9 @@ import ./lda/ranking
 
 pub type Anchor = settings.Anchor
 pub type BadAnchor = anchors.BadAnchor
+pub type Blend = blends.Blend
+pub type Distance = blends.Distance
+pub type Match = search.Match
 pub type Options = settings.Options
 pub type Prior = settings.Prior
 pub type Share = settings.Share
@@ -141,4 +146,27 @@ pub fn Model.topics(self, word_limit: Size = 10, min_coherence: Coherence = 0.1)
 fn Model.topic_words(self, topic: Size, limit: Size) -> List<TopicWord> {
   ranking.distinctive(@tally, topic, limit)
     .map(word => TopicWord { word: @vocabulary.words[word], count: @tally.by_word[word][topic] })
+}
+
+// A document's blend of topics, or none if it has no token that was kept.
+pub fn Model.blend(self, document: Size) -> Blend? {
+  require document < @document_count()
+
+  search.blend_of(@tally, document)
+}
+
+// Returns up to `limit` documents whose blends are closest to `blend`, the closest first. Documents
+// that tie stay in their order, and one that has no blend is never returned.
+pub fn Model.search(self, blend: Blend, limit: Size = 10) -> List<Match> {
+  require blend.shares.size == @topic_count()
+
+  search.closest(@tally, blend, limit, skipped: none)
+}
+
+// Searches the other documents for a document's blend. It finds nothing if that has no blend.
+pub fn Model.similar_to(self, document: Size, limit: Size = 10) -> List<Match> {
+  require document < @document_count()
+
+  blend = @blend(document) else return []
+  search.closest(@tally, blend, limit, skipped: document)
 }

@@ -209,3 +209,39 @@ test "coherence doesn't depend on how many words are listed" (
   expect model.topics(word_limit: 0).map(topic => topic.coherence)
     == model.topics().map(topic => topic.coherence)
 }
+
+// Anchors a to topic 0 and b to topic 1, so that blends of those two words are known exactly.
+fn a_and_b(text: Str) -> Model {
+  anchored = [Anchor { word: "a", topic: 0 }, Anchor { word: "b", topic: 1 }]
+  trained(samples.documents(text), Options { topic_count: 2, anchors: anchored })
+}
+
+fn found_documents(matches: [Match]) -> List<Size> { matches.map(found => found.document) }
+
+test "a document's blend is each topic's share of its tokens" {
+  model = a_and_b("a b b b | | a")
+  expect model.blend(0)?.shares == [0.25, 0.75]
+  expect model.blend(1) is none
+  expect model.blend(2)?.shares == [1.0, 0.0]
+}
+
+test "a search puts the closest first, keeps ties in order and skips empty documents" {
+  model = a_and_b("b | a b | | a a | a a a b | a")
+  only_a = Blend.of([1.0, 0.0]) else panic("the weights are valid")
+  expect found_documents(model.search(only_a)) == [3, 5, 4, 1, 0]
+  expect model.search(only_a, limit: 1) == [Match { document: 3, distance: 0.0 }]
+  expect model.search(only_a, limit: 0) == []
+}
+
+test "a document isn't listed as similar to itself, and an empty one is similar to none" {
+  model = a_and_b("a | a a | | b")
+  expect found_documents(model.similar_to(1)) == [0, 3]
+  expect found_documents(model.similar_to(0, limit: 1)) == [1]
+  expect model.similar_to(2) == []
+}
+
+test "documents with the same blend are found though they share no word" {
+  pair = samples.documents("sea0 sea1 sea2 sky0 sky1 sky2 | sea3 sea4 sea5 sky3 sky4 sky5")
+  model = trained(samples.themed_documents() + pair)
+  expect found_documents(model.similar_to(30, limit: 1)) == [31]
+}
