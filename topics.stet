@@ -15,6 +15,7 @@ import ./lda/search
 import ./lda/start
 import ./lda/tally { Tally }
 import ./lda/vocabulary { Vocabulary }
+import ./lda/placing
 import ./lda/ranking
 
 pub type Anchor = settings.Anchor
@@ -153,6 +154,14 @@ pub fn Model.blend(self, document: Size) -> Blend? {
   require document < @document_count()
 
   search.blend_of(@tally, document)
+}
+
+// Returns the blend of a new document, without adding it to the model. It ignores the words that
+// the model doesn't have, and returns none if that's all of them.
+pub fn Model.place(self, tokens: [Text]) -> Blend? {
+  claim (result is not none) == tokens.any(word => @has_word(word))
+
+  placing.blend_of(@tally, @priors, @vocabulary.ids_of(tokens))
 }
 
 // Returns up to `limit` documents whose blends are closest to `blend`, the closest first. Documents

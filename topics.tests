@@ -245,3 +245,58 @@ test "documents with the same blend are found though they share no word" {
   model = trained(samples.themed_documents() + pair)
   expect found_documents(model.similar_to(30, limit: 1)) == [31]
 }
+
+fn placed(model: Model, line: Str) -> Blend {
+  model.place(samples.tokens(line)) else panic("the model has one of the words")
+}
+
+test "a new document is placed among the themes of its words" {
+  model = trained(samples.themed_documents())
+  blend = placed(model, "sea1 sea2 sea2 sky7 unheard")
+  for document, share in [0.75, 0.25, 0.0] {
+    expect (blend.shares[main_topic(model, document)] - share).abs() < 0.01
+  }
+
+  expect found_documents(model.search(blend)).sorted() == List.filled_by(10, at => 3 * at)
+}
+
+test "a word of two themes is placed by the words around it" {
+  var documents = samples.themed_documents()
+  for document in 0..30 {
+    if document % 3 != 2 { documents[document].extend(samples.tokens("blue blue")) }
+  }
+
+  model = trained(documents)
+  expect placed(model, "blue sea1 sea2").shares[main_topic(model, 0)] > 0.95
+  expect placed(model, "blue sky1 sky2").shares[main_topic(model, 1)] > 0.95
+}
+
+test "an anchored word is placed in its topic, whatever is around it" {
+  blend = placed(a_and_b("a b"), "a a a a a a a a a b")
+  expect is_near(blend.shares[0], 0.9) and is_near(blend.shares[1], 0.1)
+}
+
+test "a document with no known word has no place" {
+  expect a_and_b("a b").place(samples.tokens(each("", "c d"))) is none
+}
+
+test "placing works at the ends of the priors' range" {
+  options = Options { topic_count: 5, alpha: each(1e-50, 1e50), beta: each(1e-50, 1e50) }
+  blend = placed(trained(samples.documents("a b | b c"), options), "a c c")
+  expect is_near(blend.shares.sum(), 1.0)
+}
+
+test "placing a document changes neither the model nor the rest of its run" (
+  words: List<List<Word>>,
+  new_words: List<Word>,
+  topic_count: FewTopics,
+  seed: u8,
+) {
+  var used = generated(words, topic_count, seed), untouched = generated(words, topic_count, seed)
+  tokens = spelled([new_words])[0]
+  expect used.place(tokens) == used.place(tokens.reversed())
+  expect used.tally.tokens == untouched.tally.tokens
+  used.train(2)
+  untouched.train(2)
+  expect used.tally.tokens == untouched.tally.tokens
+}

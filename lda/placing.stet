@@ -1,0 +1,62 @@
+// Finds the blend of a new document, with the topics held as they are.
+//
+// It shares each token among the topics instead of drawing one (expectation-maximization), so it
+// needs no random numbers, and a short query gets the same answer each time.
+
+import math
+import ./blend { Blend }
+import ./sampler { Priors }
+import ./tally { Tally }
+
+// It stops once a round moves less than this share of the tokens, or after this many rounds. Each
+// round improves the fit, and only topics that the words can hardly tell apart are slow to settle.
+const settled_share = 1e-9
+const max_rounds = 1000
+
+// One word of the document: its number of tokens, and how likely each topic is to produce it.
+data Evidence { count: F64, likelihoods: List<F64> }
+
+// Returns none if there are no words.
+pub fn blend_of(tally: Tally, priors: Priors, take words: List<Size>) -> Blend? {
+  if words.is_empty() { return none }
+
+  words.sort()
+  evidence = words.chunks_by(word => word).map(run => Evidence {
+    count: F64(run.size),
+    likelihoods: likelihoods_of(tally, priors, run[0]),
+  })
+
+  var counts = List.filled(tally.by_topic.size, 0.0)
+  for _ in 0..max_rounds {
+    next = shared_out(evidence, counts.map(count => count + priors.alpha))
+    moved = math.sum_of_pairs(counts, next, (before, after) => (after - before).abs())
+    counts = next
+    if moved < settled_share * F64(words.size) { break }
+  }
+
+  Blend.of(counts) else panic("the counts add up to the number of words")
+}
+
+fn likelihoods_of(tally: Tally, priors: Priors, word: Size) -> List<F64> {
+  if tally.anchors[word] is some(anchor) {
+    return List.filled_by(tally.by_topic.size, topic => if topic == anchor { 1.0 } else { 0.0 })
+  }
+
+  total_prior = priors.beta * F64(tally.by_word.size)
+  List.filled_by(tally.by_topic.size, topic => {
+    (F64(tally.by_word[word][topic]) + priors.beta) / (F64(tally.by_topic[topic]) + total_prior)
+  })
+}
+
+// Returns how many of the tokens each topic would expect, given the document's leaning to each.
+fn shared_out(evidence: [Evidence], leanings: [F64]) -> List<F64> {
+  var counts = List.filled(leanings.size, 0.0)
+  for word in evidence {
+    scale = word.count / math.dot(leanings, word.likelihoods)
+    for topic, likelihood in word.likelihoods {
+      counts[topic] += scale * leanings[topic] * likelihood
+    }
+  }
+
+  counts
+}
