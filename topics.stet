@@ -6,12 +6,14 @@
 pub module
 
 import random
+import system
 import ./lda/anchors
 import ./lda/blend as blends
 import ./lda/coherence
 import ./lda/options as settings
 import ./lda/sampler { Priors }
 import ./lda/search
+import ./lda/snapshot as snapshots { Snapshot }
 import ./lda/start
 import ./lda/tally { Tally }
 import ./lda/vocabulary { Vocabulary }
@@ -25,6 +27,7 @@ pub type Distance = blends.Distance
 pub type Match = search.Match
 pub type Options = settings.Options
 pub type Prior = settings.Prior
+pub type RestoreError = snapshots.RestoreError
 pub type Share = settings.Share
 pub type TopicCount = settings.TopicCount
 
@@ -178,4 +181,37 @@ pub fn Model.similar_to(self, document: Size, limit: Size = 10) -> List<Match> {
 
   blend = @blend(document) else return []
   search.closest(@tally, blend, limit, skipped: document)
+}
+
+// Returns the whole run as bytes, including its place in the random numbers.
+pub fn Model.save(self) -> List<u8> {
+  snapshot = Snapshot {
+    topic_count: @topic_count(),
+    document_count: @document_count(),
+    words: @vocabulary.words,
+    anchors: @tally.anchors,
+    tokens: @tally.tokens,
+    priors: @priors,
+    rng: @rng,
+    sweeps: @sweeps,
+  }
+
+  snapshot.encode()
+}
+
+// Returns the model that was saved, which goes on training just as the original would have.
+//
+// A model has an 8-byte count for each topic of each word and each document, and a few bytes can
+// ask for any number of those. So pass `max_counts` if the bytes come from someone that you don't
+// trust.
+pub fn Model.restore(saved: [u8], max_counts: Size = system.default_decode_limit) -> Model
+    fails RestoreError {
+  snapshot = Snapshot.decode(saved, max_counts)
+  Model {
+    vocabulary: snapshot.vocabulary(),
+    tally: snapshot.tally(),
+    priors: snapshot.priors,
+    rng: snapshot.rng,
+    sweeps: snapshot.sweeps,
+  }
 }

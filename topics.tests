@@ -75,7 +75,7 @@ test "a run that pauses ends as one that doesn't" (
   whole.train(4)
   paused.train(before)
   paused.train(4 - before)
-  expect paused.tally.tokens == whole.tally.tokens and paused.sweeps == 4
+  expect paused.save() == whole.save() and paused.sweeps == 4
 }
 
 test "other random numbers give another run" {
@@ -295,8 +295,68 @@ test "placing a document changes neither the model nor the rest of its run" (
   var used = generated(words, topic_count, seed), untouched = generated(words, topic_count, seed)
   tokens = spelled([new_words])[0]
   expect used.place(tokens) == used.place(tokens.reversed())
-  expect used.tally.tokens == untouched.tally.tokens
+  expect used.save() == untouched.save()
   used.train(2)
   untouched.train(2)
-  expect used.tally.tokens == untouched.tally.tokens
+  expect used.save() == untouched.save()
+}
+
+test "a run that's saved and restored ends as one that wasn't" (
+  words: List<List<Word>>,
+  topic_count: FewTopics,
+  seed: u8,
+) {
+  var whole = generated(words, topic_count, seed), paused = generated(words, topic_count, seed)
+  before = each(0..=4)
+  whole.train(4)
+  paused.train(before)
+  var resumed = Model.restore(paused.save())
+  resumed.train(4 - before)
+  expect resumed.save() == whole.save() and resumed.topics() == whole.topics()
+  expect resumed.tally == whole.tally and resumed.priors == whole.priors and resumed.sweeps == 4
+}
+
+test "bytes that were changed, cut short or added to are refused" {
+  saved = a_and_b("a b c | c a").save()
+  expect Model.restore(saved + [0]) fails :damaged
+  for at in 0..saved.size {
+    expect Model.restore(saved[..at]) fails :damaged
+    var changed = copy saved
+    changed[at] ^= 1
+    expect Model.restore(changed) fails :damaged
+  }
+}
+
+type Forgery =
+  | moved_anchor
+  | no_topic
+  | no_word
+  | no_document
+  | repeated_word
+  | too_few_anchors
+  | anchor_to_no_topic
+
+test "a snapshot that breaks a rule is refused, though its checksum is right" {
+  var forged = Snapshot.decode(a_and_b("a b c").save(), 100)
+  match each(Forgery.all) {
+    :moved_anchor => forged.tokens[0].topic = 1
+    :no_topic => forged.tokens[2].topic = 2
+    :no_word => forged.tokens[2].word = 3
+    :no_document => forged.tokens[2].document = 1
+    :repeated_word => forged.words[2] = "a"
+    :too_few_anchors => forged.anchors.truncate(2)
+    :anchor_to_no_topic => {
+      forged.words.push("d")
+      forged.anchors.push(2)
+    }
+  }
+
+  expect Model.restore(forged.encode()) fails :damaged
+}
+
+test "a model with more counts than the caller allows isn't restored" {
+  // Two topics, for each of three words, one document and the whole.
+  saved = a_and_b("a b c").save()
+  expect Model.restore(saved, max_counts: 10).token_count() == 3
+  expect Model.restore(saved, max_counts: 9) fails :too_large
 }
