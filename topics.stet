@@ -31,9 +31,13 @@ pub type RestoreError = snapshots.RestoreError
 pub type Share = settings.Share
 pub type TopicCount = settings.TopicCount
 
-// How much more often a topic's ten leading words share a document than chance would have it.
-// It's -1 if they never do, 0 at chance, and 1 if they're never apart.
+// How often a topic's ten leading words share a document. It's -1 if they never do, and 0 if they
+// do as often as by chance, given the documents' lengths. Words that are never apart score up to 1.
 pub type Coherence = F64 where -1.0 <= it <= 1.0
+
+// This is above 0 because training gathers words that meet by luck. In 4,000 real documents whose
+// words had been shuffled, topics scored up to 0.02.
+pub const default_min_coherence: Coherence = 0.05
 
 // A word, with the number of its tokens that are in a topic.
 pub data TopicWord { word: Text, count: Size }
@@ -137,7 +141,11 @@ pub fn Model.counts_of_document(self, document: Size) -> [Size] {
 
 // Describes each topic, with up to `word_limit` of its words. A topic is flagged as incoherent if
 // its coherence is under `min_coherence`, or if it has too few words to have one.
-pub fn Model.topics(self, word_limit: Size = 10, min_coherence: Coherence = 0.1) -> List<Topic> {
+pub fn Model.topics(
+  self,
+  word_limit: Size = 10,
+  min_coherence: Coherence = default_min_coherence,
+) -> List<Topic> {
   scores = coherence.by_topic(@tally)
   List.filled_by(@topic_count(), topic => Topic {
     token_count: @tally.by_topic[topic],

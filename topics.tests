@@ -158,7 +158,7 @@ test "a topic's words are those of its theme, and not one that's in every docume
 }
 
 // With only one topic, it has every word.
-fn only_topic(text: Str, min_coherence: Coherence = 0.1) -> Topic {
+fn only_topic(text: Str, min_coherence: Coherence = default_min_coherence) -> Topic {
   model = Model.new(samples.documents(text), Options { topic_count: 1 }, random.new(1))
   model.topics(min_coherence: min_coherence)[0]
 }
@@ -169,7 +169,7 @@ fn is_near(actual: F64?, expected: F64) -> Bool {
 
 test "coherence runs from words that never meet to words that are never apart" {
   expect only_topic("a | b").coherence == -1.0
-  expect only_topic("a b | a").coherence == 0.0
+  expect is_near(only_topic("a b | a").coherence, 0.0)
   expect only_topic("a b | a b").coherence == 0.0
   model =
     trained(samples.documents("a b a b | c d c d | a b a b | c d c d"), Options { topic_count: 2 })
@@ -177,13 +177,17 @@ test "coherence runs from words that never meet to words that are never apart" {
 }
 
 test "each pair of words is weighted by their counts" {
-  // The pair a-b has a weight of 3, and the pairs a-c and b-c, which never meet, have 3 and 1.
-  together = F64(1.5).ln() / F64(3.0).ln()
-  expect is_near(only_topic("a a b | a | c").coherence, (3.0 * together - 4.0) / 7.0)
+  // The pairs a-b and c-d score 1, with weights of 2 and 1. The rest score -1, and weigh 6 in all.
+  expect is_near(only_topic("a a b | c d").coherence, (3.0 - 6.0) / 9.0)
+}
+
+test "a pair's score is its normalized pointwise mutual information" {
+  // Each pair meets in one document of three, where chance would give 4 / 3.
+  expect is_near(only_topic("a b | a c | b c").coherence, F64(0.75).ln() / F64(3.0).ln())
 }
 
 test "empty documents don't make a topic coherent" {
-  expect only_topic("a b | a | | | |").coherence == 0.0
+  expect only_topic("a b | a | | | |").coherence == only_topic("a b | a").coherence
 }
 
 test "a topic is flagged if it's under the least coherence, or has too few words to tell" {
@@ -197,6 +201,15 @@ test "the topics of real themes aren't flagged, and those of random words are" {
   expect trained(samples.themed_documents()).topics().all(topic => not topic.is_incoherent)
   var rng = random.new(0)
   noise = List.filled_by(100, _ => List.filled_by(20, _ => "w{rng.below(60)}"))
+  expect trained(noise).topics().all(topic => topic.is_incoherent)
+}
+
+test "long documents don't make random words coherent" {
+  var rng = random.new(0)
+  noise = List.filled_by(200, document => {
+    List.filled_by(if document % 10 == 0 { 100 } else { 4 }, _ => "w{rng.below(60)}")
+  })
+
   expect trained(noise).topics().all(topic => topic.is_incoherent)
 }
 

@@ -1,6 +1,7 @@
 // Measures whether a topic's words belong together, by how often they share a document.
 
 import bitset { BitSet }
+import ./chance { Baseline, Scatter }
 import ./ranking
 import ./tally { Tally }
 
@@ -32,9 +33,10 @@ fn mean_association(tally: Tally, topic: Size, words: [Size], index: WordIndex) 
   total / total_weight
 }
 
-// Which documents have each of some words. `document_count` leaves out the empty ones, since those
-// would make any two words seem to meet more often than by chance.
-type WordIndex { documents_of: Map<Size, BitSet>, document_count: Size }
+// The documents that have a word, and where chance would have put it.
+data Occurrences { documents: BitSet, scatter: Scatter }
+
+type WordIndex { by_word: Map<Size, Occurrences>, baseline: Baseline }
 
 fn WordIndex.of(tally: Tally, words: [Size]) -> WordIndex {
   var documents_of = Map.of(words, word => (word, BitSet.new()))
@@ -42,23 +44,27 @@ fn WordIndex.of(tally: Tally, words: [Size]) -> WordIndex {
     if edit documents_of.get(token.word) is some(documents) { documents.add(token.document) }
   }
 
-  WordIndex { documents_of, document_count: tally.by_document.count(counts => counts.sum() > 0) }
+  baseline = Baseline.of(tally)
+  var by_word = Map<Size, Occurrences>()
+  for word, documents in documents_of {
+    by_word[word] = Occurrences { documents, scatter: baseline.scatter(documents.count()) }
+  }
+
+  WordIndex { by_word, baseline }
 }
 
-// The normalized pointwise mutual information of two words. It's -1 if they never share a document,
-// 0 if they do as often as by chance, and 1 if they're never apart.
+// The normalized pointwise mutual information of two words, allowing for the documents' lengths.
 fn WordIndex.association(self, word: Size, other: Size) -> F64 {
-  first = @documents_of[word]
-  second = @documents_of[other]
-  both = first.count_shared(second)
-  if both == 0 { return -1.0 }
+  first = @by_word[word]
+  second = @by_word[other]
+  meetings = first.documents.count_shared(second.documents)
+  if meetings == 0 { return -1.0 }
 
-  // Two words that are in every document meet just as chance would have it. The formula gives 0
-  // / 0.
-  if both == @document_count { return 0.0 }
+  // Two words that are in every document meet just by chance, but the formula gives 0 / 0.
+  if meetings == @baseline.document_count { return 0.0 }
 
-  (@surprise(first.count()) + @surprise(second.count())) / @surprise(both) - 1.0
+  information = (F64(meetings) / @baseline.meetings(first.scatter, second.scatter)).ln()
+
+  // The fit's tolerance can take this just over 1.
+  min(information / (F64(@baseline.document_count) / F64(meetings)).ln(), 1.0)
 }
-
-// The information in something that's true of `count` of the documents.
-fn WordIndex.surprise(self, count: Size) -> F64 { (F64(@document_count) / F64(count)).ln() }

@@ -1,0 +1,84 @@
+// How often two words would share a document if words were scattered at random. Long documents hold
+// more words, so taking all documents as equal would make even shuffled text seem to have themes.
+//
+// Each word and each document has a weight, and the word is in the document with a chance of
+// 1 - exp(-product of their weights). The weights are fitted so that each word is in as many
+// documents as it really is, and each document has as many different words as it really has.
+
+import math
+import ./tally { Tally }
+
+// A weight is fitted until it explains all but this share of its count.
+const tolerance = 1e-12
+
+// Words and documents are fitted to each other this many times. More rounds barely move a score.
+const rounds = 5
+
+// Words that are in the same number of documents, or documents that have the same number of words.
+data Group { count: F64, members: F64, weight: F64 }
+
+// The documents that aren't empty.
+pub type Baseline { documents: List<Group>, pub readonly document_count: Size }
+
+// A word's chance of being in a document of each group.
+pub type Scatter { chances: List<F64> }
+
+pub fn Baseline.of(tally: Tally) -> Baseline {
+  var tokens_in = List.filled(tally.by_document.size, List<Size>())
+  for token in tally.tokens { tokens_in[token.document].push(token.word) }
+
+  var lengths = List<Size>(), frequencies = List.filled(tally.by_word.size, Size(0))
+  for tokens in tokens_in {
+    different = Set.of(tokens)
+    lengths.push(different.size)
+    for word in different { frequencies[word] += 1 }
+  }
+
+  var documents = grouped(lengths), words = grouped(frequencies)
+  for _ in 0..rounds {
+    for edit group in words { group.weight = fitted_weight(group.count, documents) }
+    for edit group in documents { group.weight = fitted_weight(group.count, words) }
+  }
+
+  Baseline { documents, document_count: lengths.count(length => length > 0) }
+}
+
+// Scatters a word that's in `frequency` documents.
+pub fn Baseline.scatter(self, frequency: Size) -> Scatter {
+  require frequency <= @document_count
+
+  weight = fitted_weight(F64(frequency), @documents)
+  Scatter { chances: @documents.map(group => group.chance(weight)) }
+}
+
+// The number of documents that would be expected to have both words.
+pub fn Baseline.meetings(self, first: Scatter, second: Scatter) -> F64 {
+  var total = 0.0
+  for at, group in @documents {
+    total += group.members * first.chances[at] * second.chances[at]
+  }
+
+  total
+}
+
+fn grouped(counts: [Size]) -> List<Group> {
+  in_order = counts.filter(count => count > 0).sorted()
+  in_order
+    .chunks_by(count => count)
+    .map(run => Group { count: F64(run[0]), members: F64(run.size), weight: F64(run[0]) })
+}
+
+fn Group.chance(self, weight: F64) -> F64 { -(-weight * @weight).expm1() }
+
+// Finds the weight that would pair with `count` members of the groups, by Newton's method. The
+// curve is concave, so the weight rises to its answer and never overshoots.
+fn fitted_weight(count: F64, groups: [Group]) -> F64 {
+  var weight = 0.0
+  loop {
+    missing = count - math.sum_of(groups, group => group.members * group.chance(weight))
+    if missing <= tolerance * count { return weight }
+    slope =
+      math.sum_of(groups, group => group.members * group.weight * (1.0 - group.chance(weight)))
+    weight += missing / slope
+  }
+}
