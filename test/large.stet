@@ -1,0 +1,57 @@
+// Runs every call on 5,000 documents of 200 tokens, checks the rules at that size, and times it.
+
+import random
+import topics { Anchor, Model, Options }
+
+const document_count = 5000
+const document_length = 200
+const theme_count = 50
+const words_per_theme = 400
+const sweeps = 4
+
+// Each document has two themes, and a theme's first words are its commonest.
+fn make_document(edit rng: random.Rng) -> List<Text> {
+  themes = [rng.below(theme_count), rng.below(theme_count)]
+  List.filled_by(document_length, at => {
+    reach = 1 + rng.below(words_per_theme)
+    "t{themes[at % 2]}w{rng.below(reach)}"
+  })
+}
+
+fn report(step: Str, edit start: MonotonicTime) {
+  Console.print("{step}: {Clock.monotonic() - start}")
+  start = Clock.monotonic()
+}
+
+fn check(holds: Bool, rule: Str) {
+  if not holds { panic("broken: {rule}") }
+}
+
+fn main() {
+  var rng = random.new(1)
+  documents = List.filled_by(document_count, _ => make_document(edit rng))
+  options = Options { topic_count: theme_count, anchors: [Anchor { word: "t0w0", topic: 7 }] }
+
+  var start = Clock.monotonic()
+  var model = Model.new(documents, options, rng)
+  report("new", edit start)
+  model.train(sweeps)
+  report("{sweeps} sweeps", edit start)
+  saved = model.save()
+  var resumed = Model.restore(saved)
+  report("save and restore {saved.size} bytes", edit start)
+  check(model.topics().all(topic => topic.words.size == 10), "each topic has its words")
+  report("topics", edit start)
+  blend = model.place(documents[0]) else panic("the model has this document's words")
+  report("place", edit start)
+  check(model.search(blend).size == 10, "a search fills its limit")
+  report("search", edit start)
+
+  check(model.save() == saved, "placing leaves the model alone")
+  model.train(1)
+  resumed.train(1)
+  check(resumed.save() == model.save(), "a restored run goes on alike")
+  check(model.counts().sum() == document_count * document_length, "the counts add up")
+  counts = model.counts_of_word("t0w0") else panic("an anchored word is kept")
+  check(counts[7] == counts.sum(), "an anchored word stays in its topic")
+}
