@@ -1,0 +1,16 @@
+import system { FakeLog, FakeStdout }
+
+test "the demo finds three themes, flags the leftovers, and matches a note with no shared word" {
+  var stdout = FakeStdout.new()
+  code = with Console = edit stdout, Log = FakeLog.new() { main() }
+  expect code == 0
+  expect stdout.out.utf8_lossy().trim_end() == """
+    Topic 0: match striker keeper penalty goal
+    Topic 1: bake bread flour dough butter
+    Topic 2: stopped lost umbrella renew passport (incoherent)
+    Topic 3: telescope planet orbit moon star
+    "referee burns oven" is 48% 49% 2% 1%. Its closest notes are:
+      0.13 the striker and the keeper bake bread for the match
+      0.55 knead the flour and yeast to a dough
+    """
+}
