@@ -6,7 +6,9 @@
 - The spec speaks of "tokens kept", but not of which are dropped. We drop none unless the caller
   names stop words, or asks to drop rare or common words.
 - The spec doesn't say what makes a topic incoherent. We flag one whose leading words are hardly
-  more likely to share a document than chance would make them.
+  more likely to share a document than chance would make them. The default threshold was chosen on
+  one real collection and on random ones.
+- Should a run be able to pause in the middle of a sweep? It can only pause between two.
 
 ## Rules that always hold
 1. The topics' counts add up to exactly the number of tokens kept. No token is lost or counted twice.
@@ -15,3 +17,15 @@
 4. A run that I pause, or save and restore, ends exactly as it would have without the pause.
 5. A token's topic is drawn with the odds that latent Dirichlet allocation gives it.
 6. A search never leaves out a document whose blend is closer than one that it returns.
+
+## Other rules
+- A document with no kept token keeps its number, and no search returns it.
+- A model may have no tokens, or more topics than tokens. Its empty topics are flagged.
+- Documents that tie in a search stay in their order.
+- A topic only lists words that it has a token of. Ties go to the word with more tokens there, and
+  then to the one that appeared first.
+- A blend is the tokens' topics as of the last sweep, with no prior added. Placing gives expected
+  shares instead, so placing one of the model's own documents needn't give just the same blend.
+- Placing uses no random numbers and ignores the tokens' order. It puts an anchored word wholly in
+  its topic.
+- Giving the same anchor twice is allowed.
