@@ -16,7 +16,8 @@ fn main() {
     ["bread", "yeast", "dough", "flour"],
   ]
 
-  options = Options { topic_count: 2, anchors: [Anchor { word: "goal", topic: 0 }] }
+  anchors = [Anchor { word: "goal", topic: 0 }, Anchor { word: "bread", topic: 1 }]
+  options = Options { topic_count: 2, anchors }
   var model = Model.new(documents, options, random.new(1))
   model.train(200)
 
@@ -59,6 +60,7 @@ your text first.
 
 On real text, drop the rarest and commonest words, as with `min_documents: 3` and
 `max_document_share: 0.15`. With only a few documents, the topics depend a lot on the seed.
+An anchor usually draws its theme to its topic, and two or three for a topic make that likelier.
 
 A topic's coherence says how often its ten leading words share a document, from -1 (never) through
 0 (as by chance) to 1. It's flagged if that's under `min_coherence`, which is 0.05 by default, or if

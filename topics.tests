@@ -113,6 +113,16 @@ test "an anchor draws its whole theme to its topic" {
   }
 }
 
+test "a rare anchor starts its document in its topic, and one that's everywhere doesn't" {
+  options = Options { ..three_topics, anchors: [Anchor { word: "buoy", topic: 1 }] }
+  var documents = samples.themed_documents()
+  documents[0].push("buoy")
+  expect Model.new(documents, options, random.new(1)).counts_of_document(0)[1] >= 19
+
+  for edit tokens in documents { tokens.push("buoy") }
+  expect Model.new(documents, options, random.new(1)).counts().all(count => 170 < count < 260)
+}
+
 test "an anchored word is kept, however rare or common it is" {
   model = trained(samples.documents("all any one | all any two"), Options {
     topic_count: 2,

@@ -50,7 +50,7 @@ fn print_search(model: Model, query: Str) {
 fn main() {
   options = Options {
     topic_count: 4,
-    beta: 0.1,  // With so few words, the default would split a theme in two.
+    beta: 0.1,  // With so few words, the default tends to split a theme in two.
     anchors: [Anchor { word: "goal", topic: 0 }, Anchor { word: "dough", topic: 1 }],
     stop_words: tokens("a and around for from in of the to with"),
   }

@@ -7,10 +7,10 @@ test "the demo finds three themes, flags the leftovers, and matches a note with 
   expect stdout.out.utf8_lossy().trim_end() == """
     Topic 0: match striker keeper penalty goal
     Topic 1: bake bread flour dough butter
-    Topic 2: stopped lost umbrella renew passport (incoherent)
+    Topic 2: missed lost dentist tuesday renew (incoherent)
     Topic 3: telescope planet orbit moon star
-    "referee burns oven" is 48% 49% 2% 1%. Its closest notes are:
+    "referee burns oven" is 48% 50% 2% 1%. Its closest notes are:
       0.13 the striker and the keeper bake bread for the match
-      0.55 knead the flour and yeast to a dough
+      0.54 knead the flour and yeast to a dough
     """
 }

@@ -17,10 +17,11 @@ pub fn first_tally(
   claim result.anchors == anchors
   claim result.tokens.size == documents.sum(tokens => tokens.count(word => vocabulary.has(word)))
 
+  pulls = anchor_pulls(documents, vocabulary, anchors)
   var tally = Tally.new(topic_count, documents.size, anchors)
   for document, tokens in documents {
     words = vocabulary.ids_of(tokens)
-    nearby = words.filter_map(word => anchors[word])
+    nearby = words.filter_map(word => pulls[word])
     for word in words {
       topic = anchors[word] else first_topic(nearby, topic_count, edit rng)
       tally.add(Token { document, word, topic })
@@ -30,8 +31,27 @@ pub fn first_tally(
   tally
 }
 
-// Half of a document's free tokens start in the topics of its anchored ones, which are `nearby`. If
-// they all started at random, a theme would often settle in another topic, and strand its anchor.
-fn first_topic(nearby: [Size], topic_count: TopicCount, edit rng: random.Rng) -> Size {
-  if rng.choice(nearby) is some(topic) and rng.chance(0.5) { topic } else { rng.below(topic_count) }
+// An anchor's topic, and the chance that a token of the same document follows it there at the
+// start. If tokens all started at random, a theme would often settle in another topic and strand
+// its anchor.
+data Pull { topic: Size, chance: F64 }
+
+// Returns each anchored word's pull. The more documents a word is in, the less it says about any of
+// them, and the weaker that is. A word that's everywhere would otherwise start all the themes in
+// one topic.
+fn anchor_pulls(documents: [List<Text>], vocabulary: Vocabulary, anchors: [Size?]) -> List<Pull?> {
+  var frequencies = List.filled(anchors.size, 0)
+  for tokens in documents {
+    anchored = vocabulary.ids_of(tokens).filter(word => anchors[word] is not none)
+    for word in Set.of(anchored) { frequencies[word] += 1 }
+  }
+
+  List.filled_by(anchors.size, word => anchors[word].map(topic => {
+    Pull { topic, chance: 1.0 - F64(frequencies[word]) / F64(documents.size) }
+  }))
+}
+
+fn first_topic(nearby: [Pull], topic_count: TopicCount, edit rng: random.Rng) -> Size {
+  if rng.choice(nearby) is some(pull) and rng.chance(pull.chance) { return pull.topic }
+  rng.below(topic_count)
 }
