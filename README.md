@@ -84,7 +84,8 @@ Placing a document can't alter the model, since the compiler only lets `place` r
 ## What's only tested
 - A run that's paused, or saved and restored, ends byte for byte as one that isn't.
 - The sampler draws what the textbook's does, and matches the exact posterior of a tiny collection.
-- Which words are kept, the distinctive words, coherence, blends, and where a new document is placed.
+- Which words are kept, and which anchors and saved bytes are refused.
+- The distinctive words, coherence, blends, and where a new document is placed.
 
 ## What's checked at run time
 A call panics if a document's number is out of range, if a blend has the wrong number of topics, or

@@ -11,14 +11,14 @@ import ./lda/anchors
 import ./lda/blend as blends
 import ./lda/coherence
 import ./lda/options as settings
+import ./lda/placing
+import ./lda/ranking
 import ./lda/sampler { Priors }
 import ./lda/search
 import ./lda/snapshot as snapshots { Snapshot }
 import ./lda/start
 import ./lda/tally { Tally }
 import ./lda/vocabulary { Vocabulary }
-import ./lda/placing
-import ./lda/ranking
 
 pub type Anchor = settings.Anchor
 pub type BadAnchor = anchors.BadAnchor
