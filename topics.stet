@@ -79,6 +79,11 @@ pub fn Model.new(documents: [List<Text>], options: Options, take rng: random.Rng
     every anchor in options.anchors { result.anchor_of(anchor.word) == anchor.topic }
   }
 
+  // The model has the caller's priors.
+  claim if succeeds {
+    result.priors.alpha == options.alpha and result.priors.beta == options.beta
+  }
+
   vocabulary = Vocabulary.choose(documents, options)
   anchored = anchors.by_word(vocabulary, options)
   tally = start.first_tally(documents, vocabulary, anchored, options.topic_count, edit rng)
@@ -93,6 +98,10 @@ pub fn Model.train(edit self, sweeps: Size) {
 
   // Training doesn't add, drop or change a token, a word or an anchor.
   claim @tally.has_same_corpus(old @tally) and identical(@vocabulary, old @vocabulary)
+
+  // Every sweep uses the model's own priors, and they stay as they are.
+  claim before sampler.sweep(_, priors, _) { identical(priors, old @priors) }
+  claim identical(@priors, old @priors)
 
   for _ in 0..sweeps {
     sampler.sweep(edit @tally, @priors, edit @rng)

@@ -1,4 +1,5 @@
 import ./lda/samples
+import ./lda/textbook { Textbook }
 
 // Generated documents have few words, so that they share them.
 type Word = Size where it < 6
@@ -36,6 +37,44 @@ test "training gives each theme a topic of its own" {
   for document in 0..30 {
     expect main_topic(model, document) == main_topic(model, document % 3)
   }
+}
+
+// Trains a new model beside the textbook's sampler, which is told the priors that it should have.
+fn expect_textbook_run(documents: [List<Text>], options: Options, alpha: F64, beta: F64, seed: u8) {
+  var model = Model.new(documents, options, random.new(seed))
+  words = Set.of(documents.flat_map(tokens => tokens))
+    .keys()
+    .filter(word => not options.stop_words.has(word))
+  anchored_words: List<Size> = options.anchors.filter_map(anchor => words.find(anchor.word))
+  textbook = Textbook {
+    topic_count: options.topic_count,
+    word_count: words.size,
+    alpha,
+    beta,
+    anchored_words,
+  }
+
+  var tokens = copy model.tally.tokens, rng = copy model.rng
+  for sweeps in [0, 1, 3] {
+    model.train(sweeps)
+    for _ in 0..sweeps { textbook.sweep(edit tokens, edit rng) }
+    expect model.tally.tokens == tokens
+  }
+}
+
+test "training draws what the textbook would, with the caller's priors" (
+  words: List<List<Word>>,
+  topic_count: FewTopics,
+  seed: u8,
+) {
+  (alpha, beta) = each((0.02, 0.9), (3.0, 0.2))
+  anchored = [Anchor { word: "w1", topic: topic_count - 1 }]
+  options = Options { topic_count, alpha, beta, anchors: anchored, stop_words: ["w0"] }
+  expect_textbook_run(spelled(words + [[1, 2]]), options, alpha, beta, seed)
+}
+
+test "the default priors are 0.1 and 0.01" {
+  expect_textbook_run(samples.themed_documents(), three_topics, alpha: 0.1, beta: 0.01, seed: 1)
 }
 
 test "the counts add up to the tokens kept, after every sweep" (

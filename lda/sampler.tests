@@ -1,3 +1,5 @@
+import ./textbook { Textbook }
+
 type Id = Size where it < 4
 
 // This reaches past the 32 items at which a sum starts to use all of its lanes.
@@ -13,26 +15,6 @@ fn tally_of(topic_count: Size, pairs: [(Id, Id)], edit rng: random.Rng) -> Tally
   tally
 }
 
-// The textbook's odds, with every count made afresh from the other tokens.
-fn plain_odds(others: [Token], token: Token, topic: Int, priors: Priors) -> F64 {
-  in_topic = others.filter(other => other.topic == topic)
-  in_document = in_topic.count(other => other.document == token.document)
-  of_word = in_topic.count(other => other.word == token.word)
-  (F64(in_document) + priors.alpha) * (F64(of_word) + priors.beta)
-    / (F64(in_topic.size) + 4.0 * priors.beta)
-}
-
-fn plain_sweep(edit tokens: List<Token>, topic_count: Size, priors: Priors, edit rng: random.Rng) {
-  for at in 0..tokens.size {
-    if tokens[at].word == 3 { continue }
-    token = tokens.remove(at)
-    order = List.filled_by(topic_count, topic => topic).sorted_by(topic => topic == token.topic)
-    odds = order.map(topic => plain_odds(tokens, token, topic, priors))
-    drawn = rng.weighted(odds) else panic("every topic has some odds")
-    tokens.insert(at, Token { ..token, topic: order[drawn] })
-  }
-}
-
 test "a sweep draws the topics that the textbook's would" (
   pairs: List<(Id, Id)>,
   topic_count: SomeTopics,
@@ -40,12 +22,13 @@ test "a sweep draws the topics that the textbook's would" (
 ) {
   (alpha, beta) = each((0.1, 0.01), (3.0, 0.7), (1e-50, 1e-50), (1e50, 1e50))
   priors = Priors { alpha, beta }
+  textbook = Textbook { topic_count, word_count: 4, alpha, beta, anchored_words: [3] }
   var rng = random.new(seed)
   var tally = tally_of(topic_count, pairs, edit rng)
   var plain_tokens = copy tally.tokens, plain_rng = copy rng
   for _ in 0..2 {
     sweep(edit tally, priors, edit rng)
-    plain_sweep(edit plain_tokens, topic_count, priors, edit plain_rng)
+    textbook.sweep(edit plain_tokens, edit plain_rng)
     expect tally.tokens == plain_tokens
   }
 }
