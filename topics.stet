@@ -188,6 +188,7 @@ pub fn Model.place(self, tokens: [Text]) -> Blend? {
 // that tie stay in their order, and one that has no blend is never returned.
 pub fn Model.search(self, blend: Blend, limit: Size = 10) -> List<Match> {
   require blend.shares.size == @topic_count()
+  claim @are_closest(result, blend, limit, skipped: none)
 
   search.closest(@tally, blend, limit, skipped: none)
 }
@@ -195,9 +196,48 @@ pub fn Model.search(self, blend: Blend, limit: Size = 10) -> List<Match> {
 // Searches the other documents for a document's blend. It finds nothing if that has no blend.
 pub fn Model.similar_to(self, document: Size, limit: Size = 10) -> List<Match> {
   require document < @document_count()
+  claim if @blend(document) is some(blend) {
+    @are_closest(result, blend, limit, skipped: document)
+  } else {
+    result.is_empty()
+  }
 
   blend = @blend(document) else return []
   search.closest(@tally, blend, limit, skipped: document)
+}
+
+// What a search promises its caller, about the documents other than `skipped`.
+spec fn Model.are_closest(
+  self,
+  matches: [Match],
+  wanted: Blend,
+  limit: Int,
+  skipped: Size?,
+) -> Bool {
+  matches.size <= limit
+    // Each match is a document that may be returned, with its own distance.
+    and (every found in matches {
+      found.document < @document_count()
+        and found.document != skipped
+        and @distance_to(found.document, wanted) == found.distance
+    })
+    // The closest come first, ties stay in their order, and no document comes twice.
+    and (every later in 0..matches.size {
+      every earlier in 0..later { search.comes_before(matches[earlier], matches[later]) }
+    })
+    // A document is only left out if the result is full of ones that come before it.
+    and every document in 0..@document_count() {
+      if document != skipped and @distance_to(document, wanted) is some(distance) {
+        (any found in matches { found.document == document })
+          or (matches.size == limit
+            and every found in matches { search.comes_before(found, Match { document, distance }) })
+      }
+    }
+}
+
+// The distance that a caller would work out. It's only for the claims.
+fn Model.distance_to(self, document: Size, wanted: Blend) -> Distance? {
+  wanted.distance(try @blend(document))
 }
 
 // Returns the whole run as bytes, including its place in the random numbers.

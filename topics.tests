@@ -302,6 +302,58 @@ test "a document isn't listed as similar to itself, and an empty one is similar 
   expect model.similar_to(2) == []
 }
 
+// Hellinger's distance squared, in its other form: 1 less the Bhattacharyya coefficient.
+fn plain_squared_distance(first: [Size], second: [Size]) -> F64 {
+  var overlap = 0.0
+  for topic, count in first { overlap += F64(count * second[topic]).sqrt() }
+  1.0 - overlap / F64(first.sum() * second.sum()).sqrt()
+}
+
+// Expects the `limit` least distances from a document to the candidates, each with its document.
+fn expect_closest(model: Model, matches: [Match], from: Size, candidates: [Int], limit: Size) {
+  wanted = model.counts_of_document(from)
+  squares = Map.of(candidates, document => {
+    (document, plain_squared_distance(wanted, model.counts_of_document(document)))
+  })
+
+  least = squares.values().sorted_by(square => square)
+  expect matches.size == min(limit, candidates.size)
+  expect Set.of(found_documents(matches)).size == matches.size
+  for at, found in matches {
+    expect is_near(squares.get(found.document), found.distance.powi(2))
+    expect is_near(least[at], found.distance.powi(2))
+  }
+}
+
+fn expect_plain_searches(model: Model, limit: Size) {
+  filled = List
+    .filled_by(model.document_count(), document => document)
+    .filter(document => model.counts_of_document(document).sum() > 0)
+  for document in filled {
+    blend = model.blend(document) else panic("a document with tokens has a blend")
+    expect_closest(model, model.search(blend, limit), document, filled, limit)
+    others = filled.filter(other => other != document)
+    expect_closest(model, model.similar_to(document, limit), document, others, limit)
+  }
+}
+
+test "a search finds what measuring every document would" (
+  words: List<List<Word>>,
+  topic_count: FewTopics,
+  seed: u8,
+  limit: u8,
+) {
+  expect_plain_searches(generated(words, topic_count, seed), limit)
+}
+
+test "a search fills any limit that it can, and the default is ten" {
+  documents = samples.themed_documents() + [[]]
+  model = Model.new(documents, Options { topic_count: each(3, 40) }, random.new(1))
+  expect_plain_searches(model, limit: each(11, 29, 30, 1_000_000))
+  blend = model.blend(0) else panic("it has tokens")
+  expect model.search(blend).size == 10 and model.similar_to(0).size == 10
+}
+
 test "documents with the same blend are found though they share no word" {
   pair = samples.documents("sea0 sea1 sea2 sky0 sky1 sky2 | sea3 sea4 sea5 sky3 sky4 sky5")
   model = trained(samples.themed_documents() + pair)

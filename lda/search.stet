@@ -26,26 +26,24 @@ pub fn closest(tally: Tally, wanted: Blend, limit: Size, skipped: Size?) -> List
       and distance_to(tally, found.document, wanted) == found.distance
   }
 
-  // The closest come first, and no document comes twice.
+  // The closest come first, ties stay in their order, and no document comes twice.
   claim every later in 0..result.size {
-    every earlier in 0..later {
-      result[earlier].distance <= result[later].distance
-        and result[earlier].document != result[later].document
-    }
+    every earlier in 0..later { comes_before(result[earlier], result[later]) }
   }
 
-  // A document is only left out if the result is full of ones that are at least as close.
+  // A document is only left out if the result is full of ones that come before it.
   claim every document in 0..tally.by_document.size {
     if document != skipped and distance_to(tally, document, wanted) is some(distance) {
       (any found in result { found.document == document })
-        or (result.size == limit and every found in result { found.distance <= distance })
+        or (result.size == limit
+          and every found in result { comes_before(found, Match { document, distance }) })
     }
   }
 
   var matches = List<Match>()
   for document in 0..tally.by_document.size {
     invariant every found in matches { found.document < document }
-    invariant are_distinct(matches) and covers(matches, tally, wanted, skipped, document)
+    invariant are_in_order(matches) and covers(matches, tally, wanted, skipped, document)
 
     if document != skipped and distance_to(tally, document, wanted) is some(distance) {
       matches.push(Match { document, distance })
@@ -61,9 +59,16 @@ pub fn closest(tally: Tally, wanted: Blend, limit: Size, skipped: Size?) -> List
   matches
 }
 
-spec fn are_distinct(matches: [Match]) -> Bool {
+// Whether a match is closer than another, or is as close and has an earlier document.
+pub spec fn comes_before(first: Match, second: Match) -> Bool {
+  first.document != second.document
+    and first.distance <= second.distance
+    and (first.distance < second.distance or first.document < second.document)
+}
+
+spec fn are_in_order(matches: [Match]) -> Bool {
   every later in 0..matches.size {
-    every earlier in 0..later { matches[earlier].document != matches[later].document }
+    every earlier in 0..later { matches[earlier].document < matches[later].document }
   }
 }
 
