@@ -1,0 +1,96 @@
+// These tests go through a Model, so that they also cover what it passes to this module.
+
+import random
+import /topics { Anchor, Model, Options }
+import ./samples
+
+// How likely each topic is to produce each token whose word the model has.
+fn plain_likelihoods(model: Model, word_count: Size, beta: F64, tokens: [Text]) -> List<List<F64>> {
+  var rows = List<List<F64>>()
+  for word in tokens {
+    counts = model.counts_of_word(word) else continue
+    rows.push(List.filled_by(counts.size, topic => match model.anchor_of(word) {
+      some(anchor) => if topic == anchor { 1.0 } else { 0.0 }
+      none => (F64(counts[topic]) + beta) / (F64(model.counts()[topic]) + F64(word_count) * beta)
+    }))
+  }
+
+  rows
+}
+
+// Shares out one token at a time, and makes all 1,000 rounds.
+fn plain_shares(likelihoods: [List<F64>], topic_count: Size, alpha: F64) -> List<F64> {
+  var counts = List.filled(topic_count, 0.0)
+  for _ in 0..1000 {
+    var next = List.filled(topic_count, 0.0)
+    for row in likelihoods {
+      var total = 0.0
+      for topic in 0..topic_count { total += (counts[topic] + alpha) * row[topic] }
+      for topic in 0..topic_count { next[topic] += (counts[topic] + alpha) * row[topic] / total }
+    }
+
+    counts = next
+  }
+
+  counts.map(count => count / F64(likelihoods.size))
+}
+
+fn expect_plain_place(documents: [List<Text>], options: Options, seed: u8, tokens: [Text]) {
+  model = Model.new(documents, options, random.new(seed))
+  word_count = Set.of(documents.flat_map(words => words)).size
+  likelihoods = plain_likelihoods(model, word_count, options.beta, tokens)
+  placed = model.place(tokens) else panic("the model has one of the words")
+
+  // Each round that's skipped would have moved less than a billionth.
+  for topic, share in plain_shares(likelihoods, options.topic_count, options.alpha) {
+    expect (placed.shares[topic] - share).abs() < 1e-6
+  }
+}
+
+type Word = Size where it < 6
+type FewTopics = Size where 1 <= it <= 5
+type Query = List<Word> where it.size <= 12
+
+test "a document is placed as a plain version would place it" (
+  words: List<List<Word>>,
+  query: Query,
+  topic_count: FewTopics,
+  seed: u8,
+) {
+  (alpha, beta) = each((0.02, 0.9), (3.0, 0.2))
+  anchors = [Anchor { word: "w1", topic: topic_count - 1 }]
+  documents = (words + [[1, 2]]).map(document => document.map(word => "w{word}"))
+  tokens = (query + [2]).map(word => "w{word}")
+  expect_plain_place(documents, Options { topic_count, alpha, beta, anchors }, seed, tokens)
+}
+
+// An untrained model's topics are nearly alike, and a large beta makes them more so.
+test "placing goes on for as long as topics that are hard to tell apart need" {
+  documents = samples.themed_documents()
+  options = Options { topic_count: each(3, 40), alpha: 0.01, beta: each(0.01, 50.0) }
+  expect_plain_place(documents, options, seed: 1, tokens: documents[0] + documents[1])
+}
+
+// What placing is meant to make greatest: the log of the tokens' probability, given that the first
+// of two topics has `count` of them, and of the prior's.
+fn fit(likelihoods: [List<F64>], alpha: F64, count: F64) -> F64 {
+  first = (count + alpha) / (F64(likelihoods.size) + 2.0 * alpha)
+  second = 1.0 - first
+  var total = alpha * (first.ln() + second.ln())
+  for row in likelihoods { total += (first * row[0] + second * row[1]).ln() }
+  total
+}
+
+// This has no rounds, so it can't share a mistake in them.
+test "no other blend fits a document better than the one that it's given" {
+  options = Options { topic_count: 2, alpha: each(0.1, 2.0), beta: 0.5 }
+  var model = Model.new(samples.documents("a a a b a | b c c | a b"), options, random.new(1))
+  model.train(20)
+  tokens = samples.tokens(each("b", "a c", "a b b c c c"))
+  likelihoods = plain_likelihoods(model, 3, options.beta, tokens)
+  placed = model.place(tokens) else panic("the model has these words")
+  best = fit(likelihoods, options.alpha, placed.shares[0] * F64(tokens.size))
+  for step in 0..=1000 {
+    expect fit(likelihoods, options.alpha, F64(step * tokens.size) / 1000.0) <= best + 1e-12
+  }
+}
