@@ -206,6 +206,33 @@ test "a topic's words are those of its theme, and not one that's in every docume
   }
 }
 
+// Whether a word belongs before another in a topic's list. `words` has each kept token's word.
+fn is_ranked_before(model: Model, topic: Size, words: [Text], first: Str, second: Str) -> Bool {
+  keys = [first, second].map(word => {
+    counts = model.counts_of_word(word) else panic("the word is kept")
+    in_topic = F64(counts[topic]) / F64(model.counts()[topic])
+    overall = F64(words.count(other => other == word)) / F64(words.size)
+    (-in_topic * (in_topic / overall).ln(), -counts[topic], words.find(word) else 0)
+  })
+
+  keys[0] < keys[1]
+}
+
+test "a topic lists all of its words by their divergence, and a limit only cuts that list" {
+  documents = samples.themed_documents()
+  words = documents.flat_map(tokens => tokens)
+  var model = Model.new(documents, three_topics, random.new(1))
+  model.train(each(0, 2))
+  for number, topic in model.topics(word_limit: 1000) {
+    expect topic.words.sum(entry => entry.count) == topic.token_count
+    for at in 1..topic.words.size {
+      expect is_ranked_before(model, number, words, topic.words[at - 1].word, topic.words[at].word)
+    }
+
+    expect model.topics()[number].words == topic.words[..10]
+  }
+}
+
 // With only one topic, it has every word.
 fn only_topic(text: Str, min_coherence: Coherence = default_min_coherence) -> Topic {
   model = Model.new(samples.documents(text), Options { topic_count: 1 }, random.new(1))
@@ -240,7 +267,7 @@ test "empty documents don't make a topic coherent" {
 }
 
 test "a topic is flagged if it's under the least coherence, or has too few words to tell" {
-  expect only_topic("a b | a").is_incoherent
+  expect default_min_coherence == 0.05 and only_topic("a b | a").is_incoherent
   expect not only_topic("a b | a", min_coherence: 0.0).is_incoherent
   topic = only_topic(each("", "a a | a"), min_coherence: -1.0)
   expect topic.is_incoherent and topic.coherence is none
