@@ -103,10 +103,32 @@ pub fn Model.train(edit self, sweeps: Size) {
   claim before sampler.sweep(_, priors, _) { identical(priors, old @priors) }
   claim identical(@priors, old @priors)
 
-  for _ in 0..sweeps {
-    sampler.sweep(edit @tally, @priors, edit @rng)
-    @sweeps += 1
+  // The outcome depends only on the model and the number of sweeps. See proved.stet.
+  claim identical((old self).after_sweeps(sweeps), self)
+
+  for done in 0..sweeps {
+    invariant identical((old self).after_sweeps(done), self)
+
+    @sweep()
   }
+}
+
+fn Model.sweep(edit self) {
+  sampler.sweep(edit @tally, @priors, edit @rng)
+  @sweeps += 1
+}
+
+// The model after one more sweep. It's only for the claims, and is optional since a proof can't
+// otherwise rule out a call that doesn't return.
+fn Model.swept(self) -> Model? {
+  var next = copy self
+  next.sweep()
+  next
+}
+
+internal spec fn Model.after_sweeps(self, sweeps: Int) -> Model? {
+  if sweeps <= 0 { return self }
+  (try @after_sweeps(sweeps - 1)).swept()
 }
 
 pub fn Model.topic_count(self) -> Size { @tally.by_topic.size }
