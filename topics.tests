@@ -1,3 +1,4 @@
+import codec
 import ./lda/samples
 import ./lda/textbook { Textbook }
 
@@ -455,6 +456,31 @@ test "a run that's saved and restored ends as one that wasn't" (
   resumed.train(4 - before)
   expect resumed.save() == whole.save() and resumed.topics() == whole.topics()
   expect resumed.tally == whole.tally and resumed.priors == whole.priors and resumed.sweeps == 4
+}
+
+// The first release saved these, for "a b c a | | c d b d c |" with b anchored to topic 2 of 3.
+const after_300_sweeps = """
+  3557d6a688a20d1314af2db838ab7bdeab87da3df6641f11bcb1cc7c8c753b1fb95d3e91ebea6d761fb3a2f69bcfe83c
+  261f5e407efa3e5e92eb64e002e0e003a903506b6583f7dd020000020100020200020000010202020302020102000302
+  010202192c0104822030464be29a9999999999d93fe29a9999999999c93f644161416241634164
+  """
+
+const after_500_sweeps = """
+  8b2f1bb988a20d1314af2db838ab7bdeab87da3df6641f789a6825a0d66a591f03c9b4d2fda082fc1f759d8d0bf3352f
+  371fdb3917be5001d2ef64e002e0e003a903506b6583f7dd000000020100020200000000020202020302020102020302
+  02020219f40104822030464be29a9999999999d93fe29a9999999999c93f644161416241634164
+  """
+
+fn from_hex(lines: Str) -> List<u8> {
+  codec.from_hex(lines.replace("\n", "")) else panic("it's valid hex")
+}
+
+test "a run that the first release saved goes on as it did there, and is saved alike" {
+  var model = Model.restore(from_hex(after_300_sweeps))
+  expect model.sweeps == 300 and model.document_count() == 4 and model.anchor_of("b") == 2
+  expect model.save() == from_hex(after_300_sweeps)
+  model.train(200)
+  expect model.save() == from_hex(after_500_sweeps)
 }
 
 test "bytes that were changed, cut short or added to are refused" {
