@@ -271,7 +271,7 @@ pub fn Model.save(self) -> List<u8> {
     anchors: @tally.anchors,
     tokens: @tally.tokens,
     priors: @priors,
-    rng: @rng,
+    rng: @rng.stand_in(),
     sweeps: @sweeps,
   }
 
@@ -290,7 +290,7 @@ pub fn Model.restore(saved: [u8], max_counts: Size = system.default_decode_limit
     vocabulary: snapshot.vocabulary(),
     tally: snapshot.tally(),
     priors: snapshot.priors,
-    rng: snapshot.rng,
+    rng: snapshot.generator(),
     sweeps: snapshot.sweeps,
   }
 }

@@ -502,6 +502,7 @@ type Forgery =
   | repeated_word
   | too_few_anchors
   | anchor_to_no_topic
+  | stuck_generator
 
 test "a snapshot that breaks a rule is refused, though its checksum is right" {
   var forged = Snapshot.decode(a_and_b("a b c").save(), 100)
@@ -511,6 +512,7 @@ test "a snapshot that breaks a rule is refused, though its checksum is right" {
     :no_word => forged.tokens[2].word = 3
     :no_document => forged.tokens[2].document = 1
     :repeated_word => forged.words[2] = "a"
+    :stuck_generator => forged.rng = (0, 0, 0, 0)
     :too_few_anchors => forged.anchors.truncate(2)
     :anchor_to_no_topic => {
       forged.words.push("d")

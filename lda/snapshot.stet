@@ -18,7 +18,8 @@ pub data Snapshot {
   anchors: List<Size?>,
   tokens: List<Token>,
   priors: Priors,
-  rng: random.Rng,
+  // The generator's state. A record that holds an Rng itself can't be proved to read back.
+  rng: (u64, u64, u64, u64),
   sweeps: Size,
 }
 
@@ -50,6 +51,10 @@ pub fn Snapshot.decode(saved: [u8], max_counts: Size) -> Snapshot fails RestoreE
   rows = snapshot.document_count + snapshot.words.size + 1
   if rows > max_counts / snapshot.topic_count { fail :too_large }
   snapshot
+}
+
+pub fn Snapshot.generator(self) -> random.Rng fails RestoreError {
+  random.Rng.from_stand_in(@rng) else fail :damaged
 }
 
 pub fn Snapshot.vocabulary(self) -> Vocabulary fails RestoreError {
