@@ -1,7 +1,17 @@
 // The laws that are about several calls. Each makes the real calls, and nothing calls it. This file
 // has no `pub module` line, so the package's users can't import it.
 
-import ./topics { Model }
+import ./topics { Model, RestoreError, snapshot_decides_model }
+
+// A model that's saved and restored is the same model, down to its place in the random numbers.
+pub fn save_and_restore(model: Model, max_counts: Size) -> Model fails RestoreError {
+  claim succeeds == model.is_restorable(max_counts)
+  claim if succeeds { identical(result, model) }
+
+  restored = Model.restore(model.save(), max_counts)
+  proof snapshot_decides_model(restored, model)
+  restored
+}
 
 // Trains a copy of the model without a pause.
 fn trained_at_once(model: Model, sweeps: Size) -> Model {

@@ -17,8 +17,8 @@ import ./lda/sampler { Priors }
 import ./lda/search
 import ./lda/snapshot as snapshots { Snapshot }
 import ./lda/start
-import ./lda/tally { Tally }
-import ./lda/vocabulary { Vocabulary }
+import ./lda/tally { Tally, tokens_decide_counts }
+import ./lda/vocabulary { Vocabulary, words_decide_ids }
 
 pub type Anchor = settings.Anchor
 pub type BadAnchor = anchors.BadAnchor
@@ -60,6 +60,7 @@ pub type Model {
   pub readonly sweeps: Size,
 }
   claim @tally.by_word.size == @vocabulary.words.size
+  claim @tally.by_topic.size >= 1
 
 // Makes a model that isn't trained yet. It keeps `rng`, and takes all its random numbers from that.
 pub fn Model.new(documents: [List<Text>], options: Options, take rng: random.Rng) -> Model
@@ -264,7 +265,13 @@ fn Model.distance_to(self, document: Size, wanted: Blend) -> Distance? {
 
 // Returns the whole run as bytes, including its place in the random numbers.
 pub fn Model.save(self) -> List<u8> {
-  snapshot = Snapshot {
+  claim @snapshot().is_saved_as(result)
+
+  @snapshot().encode()
+}
+
+internal fn Model.snapshot(self) -> Snapshot {
+  Snapshot {
     topic_count: @topic_count(),
     document_count: @document_count(),
     words: @vocabulary.words,
@@ -274,8 +281,6 @@ pub fn Model.save(self) -> List<u8> {
     rng: @rng.stand_in(),
     sweeps: @sweeps,
   }
-
-  snapshot.encode()
 }
 
 // Returns the model that was saved, which goes on training just as the original would have.
@@ -285,6 +290,14 @@ pub fn Model.save(self) -> List<u8> {
 // trust.
 pub fn Model.restore(saved: [u8], max_counts: Size = system.default_decode_limit) -> Model
     fails RestoreError {
+  // What a model saved is accepted, and gives a model that would save the same. See proved.stet.
+  claim every original: Model {
+    if original.snapshot().is_saved_as(saved) {
+      succeeds == original.is_restorable(max_counts)
+        and if succeeds { identical(result.snapshot(), original.snapshot()) }
+    }
+  }
+
   snapshot = Snapshot.decode(saved, max_counts)
   Model {
     vocabulary: snapshot.vocabulary(),
@@ -293,4 +306,20 @@ pub fn Model.restore(saved: [u8], max_counts: Size = system.default_decode_limit
     rng: snapshot.generator(),
     sweeps: snapshot.sweeps,
   }
+}
+
+// Whether the model has no more counts than `max_counts`, and a generator that works. No seed gives
+// the state that's all zeros, but the type doesn't say so.
+internal spec fn Model.is_restorable(self, max_counts: Int) -> Bool {
+  (@document_count() + @vocabulary.words.size + 1) * @topic_count() <= max_counts
+    and @rng.stand_in() != (0, 0, 0, 0)
+}
+
+// A snapshot leaves out nothing that a model depends on.
+internal proof fn snapshot_decides_model(first: Model, second: Model) {
+  require identical(first.snapshot(), second.snapshot())
+  claim identical(first, second)
+
+  words_decide_ids(first.vocabulary, second.vocabulary)
+  tokens_decide_counts(first.tally, second.tally)
 }

@@ -7,7 +7,7 @@ import random
 import ./options { TopicCount }
 import ./sampler { Priors }
 import ./tally { Tally, Token }
-import ./vocabulary { Vocabulary }
+import ./vocabulary { Vocabulary, are_distinct }
 
 const checksum_size = 4
 
@@ -36,12 +36,34 @@ RestoreError is Shown {
   }
 }
 
+// Whether `saved` is this snapshot's bytes after their checksum.
+pub spec fn Snapshot.is_saved_as(self, saved: [u8]) -> Bool {
+  opaque
+  saved.size >= checksum_size
+    and little_endian(saved[..checksum_size]) == crc.crc32_of(0, saved[checksum_size..])
+    and bytes.spells(saved[checksum_size..], self)
+}
+
+pub spec fn Snapshot.table_size(self) -> Int { (@document_count + @words.size + 1) * @topic_count }
+
 pub fn Snapshot.encode(self) -> List<u8> {
+  claim @is_saved_as(result)
+
   body = bytes.encode(self)
   concat([crc.crc32(0, body).le_bytes(), body])
 }
 
 pub fn Snapshot.decode(saved: [u8], max_counts: Size) -> Snapshot fails RestoreError {
+  claim every original: Snapshot {
+    if original.is_saved_as(saved) {
+      if original.table_size() <= max_counts {
+        succeeds and identical(result, original)
+      } else {
+        fails
+      }
+    }
+  }
+
   checksum = saved.le32(0) else fail :damaged
   body = saved[checksum_size..]
   if crc.crc32(0, body) != checksum { fail :damaged }
@@ -58,6 +80,8 @@ pub fn Snapshot.generator(self) -> random.Rng fails RestoreError {
 }
 
 pub fn Snapshot.vocabulary(self) -> Vocabulary fails RestoreError {
+  claim if are_distinct(@words) { succeeds and result.words == @words }
+
   vocabulary = Vocabulary.of(@words)
   if vocabulary.words.size != @words.size { fail :damaged }
   vocabulary
@@ -66,8 +90,12 @@ pub fn Snapshot.vocabulary(self) -> Vocabulary fails RestoreError {
 pub fn Snapshot.tally(self) -> Tally fails RestoreError {
   claim if succeeds { result.tokens == @tokens and result.anchors == @anchors }
   claim if succeeds {
-    result.by_topic.size == @topic_count and result.by_word.size == @words.size
+    result.by_topic.size == @topic_count
+      and result.by_word.size == @words.size
+      and result.by_document.size == @document_count
   }
+
+  claim succeeds == @has_valid_tokens()
 
   if @anchors.size != @words.size { fail :damaged }
   if @anchors.any(anchor => anchor is some(topic) and topic >= @topic_count) { fail :damaged }
@@ -78,4 +106,18 @@ pub fn Snapshot.tally(self) -> Tally fails RestoreError {
   }
 
   tally
+}
+
+// Whether every anchor and token has a place in the tables, and every anchor holds.
+pub spec fn Snapshot.has_valid_tokens(self) -> Bool {
+  @anchors.size == @words.size
+    and (every anchor in @anchors {
+      if anchor is some(topic) { topic < @topic_count }
+    })
+    and every token in @tokens {
+      token.document < @document_count
+        and token.word < @words.size
+        and token.topic < @topic_count
+        and if @anchors[token.word] is some(topic) { token.topic == topic }
+    }
 }

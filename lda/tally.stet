@@ -21,6 +21,9 @@ pub type Tally {
       and token.word < @by_word.size
       and token.topic < @by_topic.size
   }
+  claim every anchor in @anchors {
+    if anchor is some(topic) { topic < @by_topic.size }
+  }
   // Every token of an anchored word is in that word's topic.
   claim every token in @tokens {
     if @anchors[token.word] is some(topic) { token.topic == topic }
@@ -41,6 +44,7 @@ pub type Tally {
   }
 
 pub fn Tally.new(topic_count: Size, document_count: Size, take anchors: List<Size?>) -> Tally {
+  require anchors.all(anchor => not (anchor is some(topic) and topic >= topic_count))
   claim result.tokens.is_empty() and result.anchors == old anchors
   claim result.by_topic.size == topic_count and result.by_document.size == document_count
 
@@ -81,6 +85,20 @@ pub spec fn Tally.has_same_corpus(self, other: Tally) -> Bool {
     and every at, token in @tokens {
       token.word == other.tokens[at].word and token.document == other.tokens[at].document
     }
+}
+
+// The counts follow from the tokens, so they needn't be saved.
+pub proof fn tokens_decide_counts(first: Tally, second: Tally) {
+  require first.tokens == second.tokens, first.anchors == second.anchors
+  require first.by_topic.size == second.by_topic.size
+  require first.by_document.size == second.by_document.size
+  claim identical(first, second)
+
+  prove first.by_topic == second.by_topic
+  prove every word in 0..first.by_word.size { first.by_word[word] == second.by_word[word] }
+  prove every document in 0..first.by_document.size {
+    first.by_document[document] == second.by_document[document]
+  }
 }
 
 // Moves the token at a position to a topic.

@@ -6,12 +6,37 @@ pub type Vocabulary { pub readonly words: List<Text>, ids: Map<Text, Size> }
   // A word's id is its position in `words`.
   claim every id, word in @words { @ids.get(word) == id }
   claim every word, id in @ids { id < @words.size and @words[id] == word }
+  claim @ids.keys() == @words
 
 // Numbers the words in the order given, skipping any repeats.
 pub fn Vocabulary.of(words: [Text]) -> Vocabulary {
+  claim if are_distinct(words) { result.words == words }
+
   var vocabulary = Vocabulary { words: [], ids: Map() }
-  for word in words { vocabulary.add(word) }
+  for at, word in words {
+    invariant if are_distinct(words) { vocabulary.words == words[..at] }
+
+    vocabulary.add(word)
+  }
+
   vocabulary
+}
+
+pub spec fn are_distinct(words: [Text]) -> Bool {
+  every later in 0..words.size {
+    every earlier in 0..later { words[earlier] != words[later] }
+  }
+}
+
+// The ids follow from the words, so they needn't be saved.
+pub proof fn words_decide_ids(first: Vocabulary, second: Vocabulary) {
+  require first.words == second.words
+  claim identical(first, second)
+
+  maps_go_by_entries()
+  prove every at in 0..first.words.size {
+    identical(first.ids.entry_list()[at], second.ids.entry_list()[at])
+  }
 }
 
 fn Vocabulary.add(edit self, word: Str) {
