@@ -22,16 +22,34 @@ fn trained_at_once(model: Model, sweeps: Size) -> Model {
   whole
 }
 
-// However a run's sweeps are split among calls, it ends as one that never paused.
-pub fn train_with_pauses(edit model: Model, stretches: [Size]) {
-  claim if trained_at_once(old model, stretches.sum()) returns whole { identical(model, whole) }
+pub type Step = train(Size) | save_and_restore | place(List<Text>)
 
-  for at, sweeps in stretches {
-    invariant model.sweeps == old model.sweeps + stretches[..at].sum()
-    invariant identical((old model).after_sweeps(stretches[..at].sum()), model)
+fn sweeps_in(step: Step) -> Size {
+  match step {
+    :train(sweeps) => sweeps
+    :save_and_restore | :place(_) => 0
+  }
+}
 
-    proof sweeps_add_up(old model, stretches[..at].sum(), sweeps)
-    model.train(sweeps)
+// However a run's sweeps are split among calls, however often it's saved and restored, and whatever
+// is placed on the way, it ends as one that never paused.
+pub fn run_with_pauses(edit model: Model, steps: [Step], max_counts: Size) fails RestoreError {
+  claim if (old model).is_restorable(max_counts) { succeeds }
+  claim if succeeds {
+    if trained_at_once(old model, steps.sum(sweeps_in)) returns whole { identical(model, whole) }
+  }
+
+  for at, step in steps {
+    invariant if (old model).is_restorable(max_counts) { model.is_restorable(max_counts) }
+    invariant model.sweeps == old model.sweeps + steps[..at].sum(sweeps_in)
+    invariant identical((old model).after_sweeps(steps[..at].sum(sweeps_in)), model)
+
+    proof sweeps_add_up(old model, steps[..at].sum(sweeps_in), sweeps_in(step))
+    match step {
+      :train(sweeps) => model.train(sweeps)
+      :save_and_restore => model = save_and_restore(model, max_counts)
+      :place(tokens) => _ = model.place(tokens)
+    }
   }
 }
 

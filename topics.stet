@@ -104,6 +104,9 @@ pub fn Model.train(edit self, sweeps: Size) {
   claim before sampler.sweep(_, priors, _) { identical(priors, old @priors) }
   claim identical(@priors, old @priors)
 
+  // A model that could be restored still can be.
+  claim if (old self).has_working_generator() { @has_working_generator() }
+
   // The outcome depends only on the model and the number of sweeps. See proved.stet.
   claim identical((old self).after_sweeps(sweeps), self)
 
@@ -274,9 +277,9 @@ internal fn Model.snapshot(self) -> Snapshot {
   Snapshot {
     topic_count: @topic_count(),
     document_count: @document_count(),
-    words: @vocabulary.words,
-    anchors: @tally.anchors,
-    tokens: @tally.tokens,
+    words: copy @vocabulary.words,
+    anchors: copy @tally.anchors,
+    tokens: copy @tally.tokens,
     priors: @priors,
     rng: @rng.stand_in(),
     sweeps: @sweeps,
@@ -308,12 +311,13 @@ pub fn Model.restore(saved: [u8], max_counts: Size = system.default_decode_limit
   }
 }
 
-// Whether the model has no more counts than `max_counts`, and a generator that works. No seed gives
-// the state that's all zeros, but the type doesn't say so.
+// Whether the model has no more counts than `max_counts`, and a generator that works.
 internal spec fn Model.is_restorable(self, max_counts: Int) -> Bool {
   (@document_count() + @vocabulary.words.size + 1) * @topic_count() <= max_counts
-    and @rng.stand_in() != (0, 0, 0, 0)
+    and @has_working_generator()
 }
+
+spec fn Model.has_working_generator(self) -> Bool { sampler.is_working(@rng) }
 
 // A snapshot leaves out nothing that a model depends on.
 internal proof fn snapshot_decides_model(first: Model, second: Model) {

@@ -458,6 +458,22 @@ test "a run that's saved and restored ends as one that wasn't" (
   expect resumed.tally == whole.tally and resumed.priors == whole.priors and resumed.sweeps == 4
 }
 
+// The proofs are about the source. This also tries the built code, with enough topics for vectors.
+test "a long run of many topics ends alike, though it's restored every few sweeps" {
+  anchored = [Anchor { word: "sea0", topic: 1 }]
+  options = Options { topic_count: each(2, 33, 300), anchors: anchored, stop_words: ["sky0"] }
+  documents = samples.themed_documents()[..6] + [[], samples.tokens("sky0")]
+  var whole = Model.new(documents, options, random.new(1))
+  var paused = copy whole
+  for sweeps in 0..25 {
+    paused.train(sweeps)
+    paused = Model.restore(paused.save())
+  }
+
+  whole.train(300)
+  expect paused.tally == whole.tally and paused.save() == whole.save()
+}
+
 // The first release saved these, for "a b c a | | c d b d c |" with b anchored to topic 2 of 3.
 const after_300_sweeps = """
   3557d6a688a20d1314af2db838ab7bdeab87da3df6641f11bcb1cc7c8c753b1fb95d3e91ebea6d761fb3a2f69bcfe83c

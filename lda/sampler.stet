@@ -12,14 +12,21 @@ import ./tally { Tally, Token }
 
 pub data Priors { alpha: Prior, beta: Prior }
 
+// A generator whose state is all zeros would only ever give zeros. No seed gives that state, but
+// the type doesn't say so.
+pub spec fn is_working(rng: random.Rng) -> Bool { rng.stand_in() != (0, 0, 0, 0) }
+
 // Draws a new topic for each token that isn't anchored, using one random number for each. Nothing
 // but the tally and the generator outlives a sweep, so a run can pause between any two.
 pub simd fn sweep(edit tally: Tally, priors: Priors, edit rng: random.Rng) {
   claim tally.has_same_corpus(old tally)
+  claim if is_working(old rng) { is_working(rng) }
 
   // The current document's leaning to each topic. A move changes only two of them.
   var leanings = List.filled(tally.by_topic.size, 0.0)
   for at in 0..tally.tokens.size {
+    invariant if is_working(old rng) { is_working(rng) }
+
     token = tally.tokens[at]
     if at == 0 or token.document != tally.tokens[at - 1].document {
       for topic in 0..leanings.size {
@@ -28,12 +35,18 @@ pub simd fn sweep(edit tally: Tally, priors: Priors, edit rng: random.Rng) {
     }
 
     if tally.anchors[token.word] is not none { continue }
-    topic = draw_topic(tally, priors, token, edit leanings, rng.float())
+    topic = draw_topic(tally, priors, token, edit leanings, next_fraction(edit rng))
     if topic == token.topic { continue }
     tally.reassign(at, topic)
     leanings[token.topic] = leaning(tally, priors, token.document, token.topic)
     leanings[topic] = leaning(tally, priors, token.document, topic)
   }
+}
+
+inline fn next_fraction(edit rng: random.Rng) -> F64 {
+  claim if is_working(old rng) { is_working(rng) }
+
+  rng.float()
 }
 
 // The factor of a topic's odds that's the same for all of a document's words. `left_out` is how
