@@ -75,9 +75,23 @@ pub fn Model.new(documents: [List<Text>], options: Options, take rng: random.Rng
     result.token_count() == documents.sum(tokens => tokens.count(word => result.has_word(word)))
   }
 
+  // Each document holds its own kept words, in order.
+  claim if succeeds {
+    every document, tokens in documents {
+      result.tally.words_in(document) == tokens.filter_map(word => result.vocabulary.id_of(word))
+    }
+  }
+
   // The model has every anchor that was asked for.
   claim if succeeds {
     every anchor in options.anchors { result.anchor_of(anchor.word) == anchor.topic }
+  }
+
+  // It has no other anchor.
+  claim if succeeds {
+    every word in result.vocabulary.words {
+      result.anchor_of(word) is none or options.anchors.any(anchor => anchor.word == word)
+    }
   }
 
   // The model has the caller's priors.
@@ -151,6 +165,7 @@ pub fn Model.anchor_of(self, word: Str) -> Size? { @tally.anchors[try @vocabular
 pub fn Model.counts(self) -> [Size] {
   // The topics' counts add up to exactly the number of tokens kept.
   claim result.size == @topic_count() and result.sum() == @token_count()
+  claim every topic, count in result { count == @tally.tokens.count(token => token.topic == topic) }
 
   @tally.by_topic
 }
@@ -158,6 +173,11 @@ pub fn Model.counts(self) -> [Size] {
 // How many of a word's tokens each topic has, or none if the word wasn't kept.
 pub fn Model.counts_of_word(self, word: Str) -> [Size]? {
   claim (result is not none) == @has_word(word)
+  claim if result is some(counts) and @vocabulary.id_of(word) is some(id) {
+    counts.size == @topic_count() and every topic, count in counts {
+      count == @tally.tokens.count(token => token.word == id and token.topic == topic)
+    }
+  }
 
   // An anchored word has no token in any other topic.
   claim if result is some(counts) and @anchor_of(word) is some(anchor) {
@@ -170,6 +190,10 @@ pub fn Model.counts_of_word(self, word: Str) -> [Size]? {
 // How many of a document's tokens each topic has.
 pub fn Model.counts_of_document(self, document: Size) -> [Size] {
   require document < @document_count()
+  claim result.size == @topic_count()
+  claim every topic, count in result {
+    count == @tally.tokens.count(token => token.document == document and token.topic == topic)
+  }
 
   @tally.by_document[document]
 }

@@ -26,6 +26,16 @@ BadAnchor is Shown {
 
 // Returns the topic that each word of the vocabulary is anchored to, if any.
 pub fn by_word(vocabulary: Vocabulary, options: Options) -> List<Size?> fails BadAnchor {
+  // Anchors are only refused for a reason.
+  claim succeeds == every anchor in options.anchors {
+    anchor.topic < options.topic_count
+      and not options.stop_words.has(anchor.word)
+      and vocabulary.has(anchor.word)
+      and every other in options.anchors {
+        other.word != anchor.word or other.topic == anchor.topic
+      }
+  }
+
   claim if succeeds { result.size == vocabulary.words.size }
   claim if succeeds {
     every anchor in options.anchors {
@@ -33,8 +43,21 @@ pub fn by_word(vocabulary: Vocabulary, options: Options) -> List<Size?> fails Ba
     }
   }
 
+  // No other word is anchored.
+  claim if succeeds {
+    every word, topic in result {
+      topic is none or any anchor in options.anchors { vocabulary.id_of(anchor.word) == word }
+    }
+  }
+
   var topics: List<Size?> = List.filled(vocabulary.words.size, none)
-  for anchor in options.anchors {
+  for at, anchor in options.anchors {
+    invariant every word, topic in topics {
+      topic is none or any earlier in options.anchors[..at] {
+        vocabulary.id_of(earlier.word) == word and earlier.topic == topic
+      }
+    }
+
     if anchor.topic >= options.topic_count { fail :no_such_topic(anchor) }
     if options.stop_words.has(anchor.word) { fail :stop_word(anchor) }
     word = vocabulary.id_of(anchor.word) else fail :not_in_documents(anchor)

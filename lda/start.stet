@@ -17,12 +17,29 @@ pub fn first_tally(
   claim result.anchors == anchors
   claim result.tokens.size == documents.sum(tokens => tokens.count(word => vocabulary.has(word)))
 
+  // Each document has a token for each of its kept words, and no other.
+  claim every document, tokens in documents {
+    result.words_in(document) == tokens.filter_map(word => vocabulary.id_of(word))
+  }
+
   pulls = anchor_pulls(documents, vocabulary, anchors)
   var tally = Tally.new(topic_count, documents.size, anchors)
   for document, tokens in documents {
+    invariant every token in tally.tokens { token.document < document }
+    invariant every earlier in 0..document {
+      tally.words_in(earlier) == documents[earlier].filter_map(word => vocabulary.id_of(word))
+    }
+
     words = vocabulary.ids_of(tokens)
     nearby = words.filter_map(word => pulls[word])
-    for word in words {
+    for at, word in words {
+      invariant every token in tally.tokens { token.document <= document }
+      invariant every earlier in 0..document {
+        tally.words_in(earlier) == documents[earlier].filter_map(each => vocabulary.id_of(each))
+      }
+
+      invariant tally.words_in(document) == words[..at]
+
       topic = anchors[word] else first_topic(nearby, topic_count, edit rng)
       tally.add(Token { document, word, topic })
     }

@@ -76,6 +76,11 @@ pub fn Tally.add(edit self, token: Token) {
   @by_document[token.document][token.topic] += 1
 }
 
+// The words of a document's tokens, in order.
+pub spec fn Tally.words_in(self, document: Int) -> [Size] {
+  @tokens.filter(token => token.document == document).map(token => token.word)
+}
+
 // Whether two tallies differ in nothing but which topics their tokens are in.
 pub spec fn Tally.has_same_corpus(self, other: Tally) -> Bool {
   @anchors == other.anchors

@@ -45,7 +45,15 @@ fn Vocabulary.add(edit self, word: Str) {
   @words.push(word)
 }
 
-pub fn Vocabulary.id_of(self, word: Str) -> Size? { @ids.get(word) }
+pub fn Vocabulary.id_of(self, word: Str) -> Size? {
+  claim if result is some(id) {
+    id < @words.size and @words[id] == word
+  } else {
+    not @words.has(word)
+  }
+
+  @ids.get(word)
+}
 
 pub fn Vocabulary.has(self, word: Str) -> Bool { @ids.has(word) }
 
