@@ -163,6 +163,21 @@ test "a rare anchor starts its document in its topic, and one that's everywhere 
   expect Model.new(documents, options, random.new(1)).counts().all(count => 170 < count < 260)
 }
 
+test "tokens start evenly spread, however many topics there are" {
+  documents = [List.filled_by(8000, at => "w{at % 7}")]
+  model = Model.new(documents, Options { topic_count: 40 }, random.new(1))
+  expect model.counts().all(count => 150 < count < 250)
+}
+
+test "two rare anchors in a document pull on it equally" {
+  anchored = [Anchor { word: "buoy", topic: 0 }, Anchor { word: "kite", topic: 2 }]
+  long_document = samples.tokens("buoy kite" + " sea0".repeat(400))
+  documents = samples.themed_documents() + [long_document]
+  model = Model.new(documents, Options { ..three_topics, anchors: anchored }, random.new(1))
+  counts = model.counts_of_document(30)
+  expect 170 < counts[0] < 230 and 170 < counts[2] < 230
+}
+
 test "an anchored word is kept, however rare or common it is" {
   model = trained(samples.documents("all any one | all any two"), Options {
     topic_count: 2,

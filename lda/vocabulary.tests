@@ -1,3 +1,4 @@
+import ./options { Anchor }
 import ./samples
 
 const keep_all = Options { topic_count: 2 }
@@ -29,4 +30,30 @@ test "a word that's in just the greatest share of documents is kept" {
   text = "at over |".repeat(29) + "over" + "|".repeat(70)
   expect samples.documents(text).size == 100
   expect kept(text, Options { ..keep_all, max_document_share: 0.29 }) == ["at"]
+}
+
+type Word = Size where it < 6
+
+test "a word is kept just if the options say so" (
+  words: List<List<Word>>,
+  min_documents: Word,
+  stop_word: Word,
+  anchored_word: Word,
+) {
+  quarters = each(0..=4)
+  documents = words.map(document => document.map(word => "w{word}"))
+  vocabulary = Vocabulary.choose(documents, Options {
+    topic_count: 1,
+    anchors: [Anchor { word: "w{anchored_word}", topic: 0 }],
+    stop_words: ["w{stop_word}"],
+    min_documents,
+    max_document_share: F64(quarters) / 4.0,
+  })
+
+  for word in 0..6 {
+    frequency = words.count(document => document.has(word))
+    is_usual = frequency >= min_documents and 4 * frequency <= quarters * words.size
+    is_wanted = word != stop_word and (word == anchored_word or is_usual)
+    expect vocabulary.has("w{word}") == (frequency > 0 and is_wanted)
+  }
 }
