@@ -348,6 +348,7 @@ internal proof fn snapshot_decides_model(first: Model, second: Model) {
   require identical(first.snapshot(), second.snapshot())
   claim identical(first, second)
 
+  // The ids and the counts are all that it leaves out.
   words_decide_ids(first.vocabulary, second.vocabulary)
   tokens_decide_counts(first.tally, second.tally)
 }

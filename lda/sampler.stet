@@ -25,8 +25,6 @@ pub simd fn sweep(edit tally: Tally, priors: Priors, edit rng: random.Rng) {
   // The current document's leaning to each topic. A move changes only two of them.
   var leanings = List.filled(tally.by_topic.size, 0.0)
   for at in 0..tally.tokens.size {
-    invariant if is_working(old rng) { is_working(rng) }
-
     token = tally.tokens[at]
     if at == 0 or token.document != tally.tokens[at - 1].document {
       for topic in 0..leanings.size {

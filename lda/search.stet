@@ -42,7 +42,6 @@ pub fn closest(tally: Tally, wanted: Blend, limit: Size, skipped: Size?) -> List
 
   var matches = List<Match>()
   for document in 0..tally.by_document.size {
-    invariant every found in matches { found.document < document }
     invariant are_in_order(matches) and covers(matches, tally, wanted, skipped, document)
 
     if document != skipped and distance_to(tally, document, wanted) is some(distance) {

@@ -98,12 +98,6 @@ pub proof fn tokens_decide_counts(first: Tally, second: Tally) {
   require first.by_topic.size == second.by_topic.size
   require first.by_document.size == second.by_document.size
   claim identical(first, second)
-
-  prove first.by_topic == second.by_topic
-  prove every word in 0..first.by_word.size { first.by_word[word] == second.by_word[word] }
-  prove every document in 0..first.by_document.size {
-    first.by_document[document] == second.by_document[document]
-  }
 }
 
 // Moves the token at a position to a topic.

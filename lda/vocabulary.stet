@@ -13,12 +13,7 @@ pub fn Vocabulary.of(words: [Text]) -> Vocabulary {
   claim if are_distinct(words) { result.words == words }
 
   var vocabulary = Vocabulary { words: [], ids: Map() }
-  for at, word in words {
-    invariant if are_distinct(words) { vocabulary.words == words[..at] }
-
-    vocabulary.add(word)
-  }
-
+  for word in words { vocabulary.add(word) }
   vocabulary
 }
 
@@ -34,9 +29,6 @@ pub proof fn words_decide_ids(first: Vocabulary, second: Vocabulary) {
   claim identical(first, second)
 
   maps_go_by_entries()
-  prove every at in 0..first.words.size {
-    identical(first.ids.entry_list()[at], second.ids.entry_list()[at])
-  }
 }
 
 fn Vocabulary.add(edit self, word: Str) {
