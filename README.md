@@ -71,23 +71,41 @@ them took about 1 ms. A model holds 24 bytes for each token, and 8 for each topi
 each document.
 
 ## What's proved
-- The topics' counts add up to exactly the number of tokens whose words were kept. Each count, for a
-  topic, a word or a document, is what a recount would give, and training adds and drops no token.
-- A new model has every anchor that you asked for, training keeps them, and an anchored word never
-  has a token in another topic.
+- A new model holds each document's kept words and no others. The topics' counts add up to exactly
+  the number of those tokens. Each count, for a topic, a word or a document, is what a recount would
+  give, and training adds and drops no token. Which words are kept is only tested.
+- A new model has just the anchors that you asked for, training keeps them, and an anchored word
+  never has a token in another topic.
+- A new model has your `alpha` and `beta`, and every sweep is given those. What a sweep does with
+  them is only tested.
+- However a run's sweeps are split among calls, however often it's saved and restored, and whatever
+  is placed on the way, it ends as the same model as a run that never paused.
+- Restoring what `save` returned gives the same model, and is only refused if it's over
+  `max_counts`. That leaves out a generator whose state is all zeros, which no seed gives.
 - Whatever bytes a model is restored from, its counts match its tokens and its anchors hold.
-- The search returns no document twice, puts the closest first, and leaves out none that's closer
-  than one it returns, by the distances that it works out. Those distances are only tested.
+- `search` and `similar_to` return the closest documents that have a blend, up to the limit and with
+  none twice. The closest come first, ties stay in order, and `similar_to` leaves out its own
+  document. That goes by what `blend` and `Blend.distance` return, and those two are only tested.
 
 Placing a document can't alter the model, since the compiler only lets `place` read it.
 
+The laws about pausing are in [proved.stet](proved.stet). The proofs are about calls that end
+without a panic, and don't show that a call does. They're about one version of this package, and
+rely on the claims of Stet's own libraries.
+
 ## What's only tested
-- A run that's paused, or saved and restored, ends byte for byte as one that isn't.
-- The sampler draws what the textbook's does, and matches the exact posterior of a tiny collection.
-- Which words are kept, and which anchors and saved bytes are refused.
-- The distinctive words, coherence, blends, and where a new document is placed.
+- Training draws what the textbook's sampler does, with your priors or the default ones. A long run
+  matches the exact posterior of a tiny collection.
+- Placing agrees with a plain version, and on a model of two topics, no other blend fits better.
+- Coherence agrees with a plain version on a topic's ten leading words, and the distinctive words
+  come in order of their scores. Fitting the chance baseline isn't proved to end.
+- Blends and distances, including that every document with a kept token has a blend.
+- Which words are kept, where tokens start, which anchors `Model.new` refuses, and that damaged
+  bytes are refused.
+- A run that the first release saved goes on as it did there.
 
 ## What's checked at run time
 A call panics if a document's number is out of range, if a blend has the wrong number of topics, or
 if an option is outside its type's range. Check numbers from outside with `TopicCount.of`, `Prior.of`
-and `Share.of`.
+and `Share.of`. Training panics if the model's count of sweeps would pass 2^56, which takes forged
+bytes.
