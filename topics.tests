@@ -428,6 +428,16 @@ test "a word of two themes is placed by the words around it" {
   expect placed(model, "blue sky1 sky2").shares[main_topic(model, 1)] > 0.95
 }
 
+test "a rare word is placed with its theme, and not in a topic that has no tokens" {
+  sea = samples.tokens("buoy" + " sea".repeat(40))
+  sky = samples.tokens("kite" + " sky".repeat(40))
+  anchored = [Anchor { word: "sea", topic: 0 }, Anchor { word: "sky", topic: 1 }]
+  documents = List.filled(2, sea) + List.filled(2, sky)
+  model = trained(documents, Options { ..three_topics, anchors: anchored })
+  expect model.counts() == [82, 82, 0]
+  expect placed(model, "buoy").shares[0] > 0.99
+}
+
 test "an anchored word is placed in its topic, whatever is around it" {
   blend = placed(a_and_b("a b"), "a a a a a a a a a b")
   expect is_near(blend.shares[0], 0.9) and is_near(blend.shares[1], 0.1)
