@@ -64,6 +64,29 @@ test "a document is placed as a plain version would place it" (
   expect_plain_place(documents, Options { topic_count, alpha, beta, anchors }, seed, tokens)
 }
 
+// Some words are far commoner than others, so that some topics are far larger.
+test "a topic with none of a document's words never gets more of it than a topic with some" (
+  runs: List<(Word, u8)>,
+  query: Query,
+  topic_count: FewTopics,
+  seed: u8,
+) {
+  (alpha, beta) = each((0.1, 0.01), (0.02, 0.9), (3.0, 0.2))
+  anchors = [Anchor { word: "w1", topic: 0 }]
+  documents = (runs + [(1, 200), (2, 1)]).map(((word, count)) => List.filled(count, "w{word}"))
+  model = Model.new(documents, Options { topic_count, alpha, beta, anchors }, random.new(seed))
+  tokens = (query + [2]).map(word => "w{word}")
+  placed = model.place(tokens) else panic("the model has w2")
+
+  var related = List<F64>(), unrelated = List<F64>()
+  for topic, share in placed.shares {
+    has_some = tokens.any(word => model.counts_of_word(word) is some(counts) and counts[topic] > 0)
+    if has_some { related.push(share) } else { unrelated.push(share) }
+  }
+
+  expect unrelated.all(share => related.all(other => share <= other))
+}
+
 // An untrained model's topics are nearly alike, and a large beta makes them more so.
 test "placing goes on for as long as topics that are hard to tell apart need" {
   documents = samples.themed_documents()
