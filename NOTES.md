@@ -28,6 +28,7 @@
   shares instead, so placing one of the model's own documents needn't give just the same blend.
 - Placing uses no random numbers and ignores the tokens' order. It puts an anchored word wholly in
   its topic.
+- Placing never gives a topic that has none of the document's words more than one that has some.
 - Placing stops after 1,000 rounds, even if topics that are nearly alike haven't settled by then.
 - A run that an earlier release saved can be restored, and goes on as it would have there.
 - Giving the same anchor twice is allowed.

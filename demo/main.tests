@@ -9,8 +9,8 @@ test "the demo finds three themes, flags the leftovers, and matches a note with 
     Topic 1: bake bread flour dough butter
     Topic 2: missed lost dentist tuesday renew (incoherent)
     Topic 3: telescope planet orbit moon star
-    "referee burns oven" is 48% 50% 2% 1%. Its closest notes are:
-      0.13 the striker and the keeper bake bread for the match
+    "referee burns oven" is 49% 50% 0% 0%. Its closest notes are:
+      0.10 the striker and the keeper bake bread for the match
       0.54 knead the flour and yeast to a dough
     """
 }

@@ -43,8 +43,13 @@ fn likelihoods_of(tally: Tally, priors: Priors, word: Size) -> List<F64> {
   }
 
   total_prior = priors.beta * F64(tally.by_word.size)
+
+  // The prior adds as much to each topic as it does to the largest. Going by a topic's own size
+  // would make an empty one likelier to produce a rare word than the topic that has that word.
+  largest = tally.by_topic.max() else panic("a model has a topic")
+  from_prior = priors.beta / (F64(largest) + total_prior)
   List.filled_by(tally.by_topic.size, topic => {
-    (F64(tally.by_word[word][topic]) + priors.beta) / (F64(tally.by_topic[topic]) + total_prior)
+    F64(tally.by_word[word][topic]) / (F64(tally.by_topic[topic]) + total_prior) + from_prior
   })
 }
 

@@ -6,12 +6,14 @@ import ./samples
 
 // How likely each topic is to produce each token whose word the model has.
 fn plain_likelihoods(model: Model, word_count: Size, beta: F64, tokens: [Text]) -> List<List<F64>> {
+  sizes = model.counts().map(count => F64(count) + F64(word_count) * beta)
+  largest = sizes.max_by(size => size) else panic("there are topics")
   var rows = List<List<F64>>()
   for word in tokens {
     counts = model.counts_of_word(word) else continue
     rows.push(List.filled_by(counts.size, topic => match model.anchor_of(word) {
       some(anchor) => if topic == anchor { 1.0 } else { 0.0 }
-      none => (F64(counts[topic]) + beta) / (F64(model.counts()[topic]) + F64(word_count) * beta)
+      none => F64(counts[topic]) / sizes[topic] + beta / largest
     }))
   }
 
