@@ -338,6 +338,14 @@ test "a search puts the closest first, keeps ties in order and skips empty docum
   expect model.search(only_a, limit: 0) == []
 }
 
+test "documents that are equally far stay in order, whatever else they're about" {
+  anchored = List.filled_by(3, topic => Anchor { word: "w{topic}", topic })
+  documents = spelled([[0], [0, 1], [0, 0, 1, 2], [1], [1, 1, 2]])
+  matches = trained(documents, Options { ..three_topics, anchors: anchored }).similar_to(0)
+  expect found_documents(matches) == [1, 2, 3, 4]
+  expect matches[2].distance == 1.0 and matches[3].distance == 1.0
+}
+
 test "a document isn't listed as similar to itself, and an empty one is similar to none" {
   model = a_and_b("a | a a | | b")
   expect found_documents(model.similar_to(1)) == [0, 3]

@@ -25,3 +25,8 @@ test "a topic that has every token lists its commonest words, and an empty one l
   expect distinctive(tally, 0, 10) == [1, 0, 2]
   expect distinctive(tally, 1, 10) == []
 }
+
+test "of two words with the same score, the one with more tokens comes first" {
+  // One token at 4 / 9 of the word's usual rate ties with two at 2 / 3 of it.
+  expect distinctive(tally_of([[1, 2], [2, 2], [9, 0]]), 0, 10) == [2, 1, 0]
+}
