@@ -361,6 +361,7 @@ fn plain_squared_distance(first: [Size], second: [Size]) -> F64 {
 }
 
 // Expects the `limit` least distances from a document to the candidates, each with its document.
+// Those that are equally far must have just the same distance, and stay in order.
 fn expect_closest(model: Model, matches: [Match], from: Size, candidates: [Int], limit: Size) {
   wanted = model.counts_of_document(from)
   squares = Map.of(candidates, document => {
@@ -373,6 +374,11 @@ fn expect_closest(model: Model, matches: [Match], from: Size, candidates: [Int],
   for at, found in matches {
     expect is_near(squares.get(found.document), found.distance.powi(2))
     expect is_near(least[at], found.distance.powi(2))
+    expect (found.distance == 1.0) == (least[at] == 1.0)
+    if at > 0 and least[at] - least[at - 1] < 1e-14 {
+      earlier = matches[at - 1]
+      expect earlier.distance == found.distance and earlier.document < found.document
+    }
   }
 }
 
