@@ -21,7 +21,8 @@
 ## Other rules
 - A document with no kept token keeps its number, and no search returns it.
 - A model may have no tokens, or more topics than tokens. Its empty topics are flagged.
-- Documents that tie in a search stay in their order.
+- Documents that tie in a search stay in their order. Distances, and words' scores, are rounded to
+  ten decimal places, and tie if they're then equal.
 - A topic only lists words that it has a token of. Ties go to the word with more tokens there, and
   then to the one that appeared first.
 - A blend is the tokens' topics as of the last sweep, with no prior added. Placing gives expected

@@ -1,6 +1,7 @@
 // A document's mix of topics, and how far apart two mixes are.
 
 import math
+import ./rounding { rounded }
 
 // It's 0 for equal blends, and 1 for blends that have no topic in common.
 pub type Distance = F64 where 0.0 <= it <= 1.0
@@ -21,12 +22,12 @@ pub fn Blend.of(weights: [F64]) -> Blend? {
   Blend { shares: weights.map(weight => weight / total) }
 }
 
-// The Hellinger distance between two blends of the same topics.
+// The Hellinger distance between two blends of the same topics, to ten decimal places.
 pub fn Blend.distance(self, other: Blend) -> Distance {
   require @shares.size == other.shares.size
 
   squares = math.sum_of_pairs(@shares, other.shares, (a, b) => (a.sqrt() - b.sqrt()).powi(2))
 
-  // Rounding can take this just over 1.
-  min((squares / 2.0).sqrt(), 1.0)
+  // The sum's error can take this just over 1.
+  rounded(min((squares / 2.0).sqrt(), 1.0))
 }

@@ -1,5 +1,6 @@
 // Finds the words that set each topic apart.
 
+import ./rounding { rounded }
 import ./tally { Tally }
 
 // Returns the ids of up to `limit` of a topic's words, the most distinctive first. A tie goes to
@@ -20,7 +21,7 @@ pub fn distinctive(tally: Tally, topic: Size, limit: Size) -> List<Size> {
     candidates.push(Candidate {
       word,
       count: counts[topic],
-      score: distinctiveness(share_of_topic, share_of_all),
+      score: distinctiveness(counts[topic], share_of_topic, share_of_all),
     })
   }
 
@@ -31,7 +32,8 @@ pub fn distinctive(tally: Tally, topic: Size, limit: Size) -> List<Size> {
 data Candidate { word: Size, count: Size, score: F64 }
 
 // A word's term in the Kullback-Leibler divergence of its topic from the whole collection. It's
-// small both for a rare word and for one that's just as common in other topics.
-fn distinctiveness(share_of_topic: F64, share_of_all: F64) -> F64 {
-  share_of_topic * (share_of_topic / share_of_all).ln()
+// small both for a rare word and for one that's just as common in other topics. It's multiplied by
+// the topic's size, so that a large topic's scores don't round away.
+fn distinctiveness(count: Size, share_of_topic: F64, share_of_all: F64) -> F64 {
+  rounded(F64(count) * (share_of_topic / share_of_all).ln())
 }
