@@ -578,6 +578,14 @@ test "a snapshot that breaks a rule is refused, though its checksum is right" {
   expect Model.restore(forged.encode()) fails :damaged
 }
 
+test "a model whose bytes claim the most sweeps that there can be still trains" {
+  var original = trained(samples.documents("a b c | c a"))
+  var forged = Model.restore(Snapshot { ..original.snapshot(), sweeps: Size.largest() }.encode())
+  original.train(2)
+  forged.train(2)
+  expect forged.tally == original.tally and forged.sweeps == Size.largest()
+}
+
 test "a model with more counts than the caller allows isn't restored" {
   // Two topics, for each of three words, one document and the whole.
   saved = a_and_b("a b c").save()
