@@ -32,4 +32,5 @@
 - Placing never gives a topic that has none of the document's words more than one that has some.
 - Placing stops after 1,000 rounds, even if topics that are nearly alike haven't settled by then.
 - A run that an earlier release saved can be restored, and goes on as it would have there.
+- A model's count of sweeps stops at 2^56, which takes forged bytes, and it goes on training.
 - Giving the same anchor twice is allowed.

@@ -107,5 +107,4 @@ rely on the claims of Stet's own libraries.
 ## What's checked at run time
 A call panics if a document's number is out of range, if a blend has the wrong number of topics, or
 if an option is outside its type's range. Check numbers from outside with `TopicCount.of`, `Prior.of`
-and `Share.of`. Training panics if the model's count of sweeps would pass 2^56, which takes forged
-bytes.
+and `Share.of`.

@@ -35,13 +35,12 @@ fn sweeps_in(step: Step) -> Size {
 // is placed on the way, it ends as one that never paused.
 pub fn run_with_pauses(edit model: Model, steps: [Step], max_counts: Size) fails RestoreError {
   claim if (old model).is_restorable(max_counts) { succeeds }
-  claim if succeeds {
+  claim if succeeds and steps.sum(sweeps_in) <= Size.largest() {
     if trained_at_once(old model, steps.sum(sweeps_in)) returns whole { identical(model, whole) }
   }
 
   for at, step in steps {
     invariant if (old model).is_restorable(max_counts) { model.is_restorable(max_counts) }
-    invariant model.sweeps == old model.sweeps + steps[..at].sum(sweeps_in)
     invariant identical((old model).after_sweeps(steps[..at].sum(sweeps_in)), model)
 
     proof sweeps_add_up(old model, steps[..at].sum(sweeps_in), sweeps_in(step))

@@ -56,7 +56,8 @@ pub type Model {
   tally: Tally,
   priors: Priors,
   rng: random.Rng,
-  // How many sweeps it has been trained for.
+  // How many sweeps it has been trained for. It stops at the largest Size, which no run could
+  // reach, but forged bytes can claim.
   pub readonly sweeps: Size,
 }
   claim @tally.by_word.size == @vocabulary.words.size
@@ -109,7 +110,7 @@ pub fn Model.new(documents: [List<Text>], options: Options, take rng: random.Rng
 // Draws a new topic for every token that isn't anchored, `sweeps` times over. A few hundred sweeps
 // are usually enough, and it makes no difference how they're split among calls.
 pub fn Model.train(edit self, sweeps: Size) {
-  claim @sweeps == old @sweeps + sweeps
+  claim @sweeps == min(old @sweeps + sweeps, Size.largest())
 
   // Training doesn't add, drop or change a token, a word or an anchor.
   claim @tally.has_same_corpus(old @tally) and identical(@vocabulary, old @vocabulary)
@@ -133,7 +134,7 @@ pub fn Model.train(edit self, sweeps: Size) {
 
 fn Model.sweep(edit self) {
   sampler.sweep(edit @tally, @priors, edit @rng)
-  @sweeps += 1
+  if @sweeps < Size.largest() { @sweeps += 1 }
 }
 
 // The model after one more sweep. It's only for the claims, and is optional since a proof can't
