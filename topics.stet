@@ -206,6 +206,17 @@ pub fn Model.topics(
   word_limit: Size = 10,
   min_coherence: Coherence = default_min_coherence,
 ) -> List<Topic> {
+  claim terminates
+
+  // Each topic is described with its own count, so these add up to the number of tokens kept too.
+  claim result.size == @topic_count()
+  claim every number, topic in result { topic.token_count == @counts()[number] }
+
+  // The flag goes by the caller's threshold, and by the coherence that's shown beside it.
+  claim every topic in result {
+    topic.is_incoherent == if topic.coherence is some(score) { score < min_coherence } else { true }
+  }
+
   scores = coherence.by_topic(@tally)
   List.filled_by(@topic_count(), topic => Topic {
     token_count: @tally.by_topic[topic],

@@ -11,6 +11,10 @@ import ./tally { Tally }
 // A weight is fitted until it explains all but this share of its count.
 const tolerance = 1e-12
 
+// Each of Newton's steps cuts the product of what's missing and the slope to a quarter or less, so
+// this many would cross the whole range of an F64.
+const max_steps = 1100
+
 // Words and documents are fitted to each other this many times. More rounds barely move a score.
 const rounds = 5
 
@@ -74,11 +78,13 @@ fn Group.chance(self, weight: F64) -> F64 { -(-weight * @weight).expm1() }
 // curve is concave, so the weight rises to its answer and never overshoots.
 fn fitted_weight(count: F64, groups: [Group]) -> F64 {
   var weight = 0.0
-  loop {
+  for _ in 0..max_steps {
     missing = count - math.sum_of(groups, group => group.members * group.chance(weight))
     if missing <= tolerance * count { return weight }
     slope =
       math.sum_of(groups, group => group.members * group.weight * (1.0 - group.chance(weight)))
     weight += missing / slope
   }
+
+  panic("Newton's method settles on a concave curve")
 }
