@@ -18,7 +18,7 @@ import ./lda/search
 import ./lda/snapshot as snapshots { Snapshot }
 import ./lda/start
 import ./lda/tally { Tally, tokens_decide_counts }
-import ./lda/vocabulary { Vocabulary, words_decide_ids }
+import ./lda/vocabulary { Vocabulary, is_kept, words_decide_ids }
 
 pub type Anchor = settings.Anchor
 pub type BadAnchor = anchors.BadAnchor
@@ -66,9 +66,23 @@ pub type Model {
 // Makes a model that isn't trained yet. It keeps `rng`, and takes all its random numbers from that.
 pub fn Model.new(documents: [List<Text>], options: Options, take rng: random.Rng) -> Model
     fails BadAnchor {
-  claim if options.anchors.is_empty() { succeeds }
+  // It only fails for an anchor that can't be kept.
+  claim succeeds == every anchor in options.anchors {
+    anchor.topic < options.topic_count
+      and not options.stop_words.has(anchor.word)
+      and documents.any(tokens => tokens.has(anchor.word))
+      and every other in options.anchors {
+        other.word != anchor.word or other.topic == anchor.topic
+      }
+  }
+
   claim if succeeds {
     result.topic_count() == options.topic_count and result.document_count() == documents.size
+  }
+
+  // It keeps just the words that the options say to.
+  claim if succeeds {
+    every word: Text { result.has_word(word) == is_kept(word, documents, options) }
   }
 
   // Every token of a word that's kept is counted.

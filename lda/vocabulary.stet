@@ -11,6 +11,7 @@ pub type Vocabulary { pub readonly words: List<Text>, ids: Map<Text, Size> }
 // Numbers the words in the order given, skipping any repeats.
 pub fn Vocabulary.of(words: [Text]) -> Vocabulary {
   claim if are_distinct(words) { result.words == words }
+  claim every word: Text { result.has(word) == words.has(word) }
 
   var vocabulary = Vocabulary { words: [], ids: Map() }
   for word in words { vocabulary.add(word) }
@@ -58,15 +59,32 @@ pub fn Vocabulary.ids_of(self, tokens: [Text]) -> List<Size> {
 
 // Returns the words that the options keep, in the order that they first appear.
 pub fn Vocabulary.choose(documents: [List<Text>], options: Options) -> Vocabulary {
+  claim every word: Text { result.has(word) == is_kept(word, documents, options) }
+
   stop_words = Set.of(options.stop_words)
   anchored = Set.of(options.anchors.map(anchor => anchor.word))
   var kept = List<Text>()
-  for word, frequency in document_frequencies(documents) {
+  frequencies = document_frequencies(documents)
+  for word, frequency in frequencies {
+    invariant every other: Text {
+      kept.has(other) == (not _rest.has(other) and is_kept(other, documents, options))
+    }
+
     if stop_words.has(word) { continue }
     if anchored.has(word) or is_in_range(frequency, documents.size, options) { kept.push(word) }
   }
 
   Vocabulary.of(kept)
+}
+
+// A word is only dropped if the options ask for that, and only a stop word overrules an anchor.
+pub spec fn is_kept(word: Text, documents: [List<Text>], options: Options) -> Bool {
+  frequency = documents.count(tokens => tokens.has(word))
+  frequency > 0
+    and not options.stop_words.has(word)
+    and (options.anchors.any(anchor => anchor.word == word)
+      or (frequency >= options.min_documents
+        and F64(frequency) / F64(documents.size) <= options.max_document_share))
 }
 
 // Whether a word that's in `frequency` documents is neither too rare nor too common.
@@ -78,10 +96,37 @@ fn is_in_range(frequency: Int, document_count: Size, options: Options) -> Bool {
 
 // Counts the documents that each word is in.
 fn document_frequencies(documents: [List<Text>]) -> Map<Text, Int> {
+  claim are_frequencies(result, documents)
+
   var frequencies = Map<Text, Int>()
-  for document in documents {
-    for word in Set.of(document) { frequencies.increment(word) }
+  for at, document in documents {
+    invariant are_frequencies(frequencies, documents[..at])
+
+    spec earlier = frequencies
+    words = Set.of(document)
+    for word in words {
+      invariant every other: Text {
+        if words.has(other) and not _rest.has(other) {
+          frequencies.get(other) is some(count) and count == (earlier.get(other) else 0) + 1
+        } else {
+          frequencies.get(other) == earlier.get(other)
+        }
+      }
+
+      frequencies.increment(word)
+    }
   }
 
   frequencies
+}
+
+spec fn are_frequencies(frequencies: Map<Text, Int>, documents: [List<Text>]) -> Bool {
+  every word: Text {
+    frequency = documents.count(tokens => tokens.has(word))
+    if frequencies.get(word) is some(count) {
+      count == frequency and count > 0
+    } else {
+      frequency == 0
+    }
+  }
 }
