@@ -330,6 +330,15 @@ test "a document's blend is each topic's share of its tokens" {
   expect model.blend(2)?.shares == [1.0, 0.0]
 }
 
+test "a document of any length has its exact shares, and is placed with them too" (a: u8, b: u8) {
+  line = "a ".repeat(20 * Int(a) + 1) + "b ".repeat(Int(b) + 1)
+  model = a_and_b(line)
+  share_of_b = (F64(b) + 1.0) / (20.0 * F64(a) + F64(b) + 2.0)
+  for blend in [model.blend(0) else panic("it has tokens"), placed(model, line)] {
+    expect is_near(blend.shares[0], 1.0 - share_of_b) and is_near(blend.shares[1], share_of_b)
+  }
+}
+
 test "a search puts the closest first, keeps ties in order and skips empty documents" {
   model = a_and_b("b | a b | | a a | a a a b | a")
   only_a = Blend.of([1.0, 0.0]) else panic("the weights are valid")

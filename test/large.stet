@@ -35,6 +35,7 @@ fn main() {
   var start = Clock.monotonic()
   var model = Model.new(documents, options, rng)
   report("new", edit start)
+  first_blends = List.filled_by(document_count, document => model.blend(document))
   model.train(sweeps)
   report("{sweeps} sweeps", edit start)
   saved = model.save()
@@ -46,6 +47,10 @@ fn main() {
   report("place", edit start)
   check(model.search(blend).size == 10, "a search fills its limit")
   report("search", edit start)
+
+  for document, first in first_blends {
+    check(model.blend(document) != first, "training reaches every document")
+  }
 
   check(model.save() == saved, "placing leaves the model alone")
   model.train(1)
