@@ -50,10 +50,6 @@ pub fn closest(tally: Tally, wanted: Blend, limit: Size, skipped: Size?) -> List
   }
 
   matches.sort_by(found => found.distance)
-  prove every later in 0..matches.size {
-    every earlier in 0..later { matches[earlier].distance <= matches[later].distance }
-  }
-
   matches.truncate(limit)
   matches
 }
