@@ -64,16 +64,20 @@ An anchor usually draws its theme to its topic, and two or three for a topic mak
 
 A topic's coherence says how often its ten leading words share a document, from -1 (never) through
 0 (as by chance) to 1. It's flagged if that's under `min_coherence`, which is 0.05 by default, or if
-it has fewer than two words. Take the flag as advice, since a broad but real theme can score low.
+it has fewer than two words. Take the flag as advice. A real theme can score low if it's broad or
+its documents are short. Noise can pass if there are many topics for few documents.
 
 5,000 documents of 200 tokens, with 50 topics, took 18 s for 200 sweeps on one core, and a search of
 them took about 1 ms. A model holds 24 bytes for each token, and 8 for each topic of each word and
-each document.
+each document. Each word and document also takes about 32 bytes, apart from the words' text and
+index. So with one topic, restoring can take 40 bytes for each of `max_counts`.
 
 ## What's proved
 - A new model holds each document's kept words and no others. The topics' counts add up to exactly
   the number of those tokens. Each count, for a topic, a word or a document, is what a recount would
-  give, and training adds and drops no token. Which words are kept is only tested.
+  give, and training adds and drops no token.
+- The words that are kept are just those that the options above say. `Model.new` fails for just the
+  anchors that are listed above. Which reason it gives is only tested.
 - A new model has just the anchors that you asked for, training keeps them, and an anchored word
   never has a token in another topic.
 - A new model has your `alpha` and `beta`, and every sweep is given those. What a sweep does with
@@ -86,6 +90,9 @@ each document.
 - `search` and `similar_to` return the closest documents that have a blend, up to the limit and with
   none twice. The closest come first, ties stay in order, and `similar_to` leaves out its own
   document. That goes by what `blend` and `Blend.distance` return, and those two are only tested.
+  Distances are rounded to ten decimal places, and a tie is two that are then equal.
+- `topics` never loops forever. It gives each topic's own count, and flags just those whose
+  coherence is missing or under `min_coherence`. The words and the coherence are only tested.
 
 Placing a document can't alter the model, since the compiler only lets `place` read it.
 
@@ -96,12 +103,14 @@ rely on the claims of Stet's own libraries.
 ## What's only tested
 - Training draws what the textbook's sampler does, with your priors or the default ones. A long run
   matches the exact posterior of a tiny collection.
-- Placing agrees with a plain version, and on a model of two topics, no other blend fits better.
+- Placing agrees with a plain version, and on a model of two topics, no other blend fits better. A
+  topic with none of a document's words never gets more of it than a topic with some.
 - Coherence agrees with a plain version on a topic's ten leading words, and the distinctive words
-  come in order of their scores. Fitting the chance baseline isn't proved to end.
-- Blends and distances, including that every document with a kept token has a blend.
-- Which words are kept, where tokens start, which anchors `Model.new` refuses, and that damaged
-  bytes are refused.
+  come in order of their scores.
+- Blends and distances, including that every document with a kept token has a blend, and that
+  documents that are equally far get the same distance.
+- Where tokens start, and that damaged bytes are refused. If forged bytes are accepted, the model
+  can be trained, described, searched and saved.
 - A run that the first release saved goes on as it did there.
 
 ## What's checked at run time

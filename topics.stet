@@ -340,7 +340,7 @@ internal fn Model.snapshot(self) -> Snapshot {
 //
 // A model has an 8-byte count for each topic of each word and each document, and a few bytes can
 // ask for any number of those. So pass `max_counts` if the bytes come from someone that you don't
-// trust.
+// trust. Allow 40 bytes a count, which is what a model of one topic takes.
 pub fn Model.restore(saved: [u8], max_counts: Size = system.default_decode_limit) -> Model
     fails RestoreError {
   // What a model saved is accepted, and gives a model that would save the same. See proved.stet.
