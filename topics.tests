@@ -547,6 +547,34 @@ test "a run that the first release saved goes on as it did there, and is saved a
   expect model.save() == from_hex(after_500_sweeps)
 }
 
+// The last release without additions saved this, for the model in the test below.
+const before_additions = """
+  3ad93e9f88a20d1314af2db838ab7bdeab87da3df6641f0427fbe4f81e232b1f320707e961eb0cd71f1c2a520cc17a96
+  c41f9783b3474ef60e2a63e002e003a803506b6583f7dd02000002010002000001020202010202020201000301020305
+  04822030464be29a9999999999d93fe29a9999999999c93f63416141624164
+  """
+
+test "a run goes as it did before there were additions, whether it's restored or made anew" {
+  options = Options {
+    topic_count: 3,
+    anchors: [Anchor { word: "b", topic: 2 }],
+    alpha: 0.4,
+    beta: 0.2,
+    stop_words: ["the"],
+    min_documents: 2,
+    max_document_share: 0.5,
+  }
+
+  documents = samples.documents("the a b c a x | | c d the b d c | a d c")
+  var fresh = Model.new(documents, options, random.new(1))
+  var restored = Model.restore(from_hex(before_additions))
+  fresh.train(25)
+  restored.train(20)
+  expect fresh.snapshot() == restored.snapshot()
+  expect List.filled_by(4, document => copy restored.counts_of_document(document))
+    == [[1, 1, 1], [0, 0, 0], [0, 0, 3], [0, 1, 1]]
+}
+
 test "bytes that were changed, cut short or added to are refused" {
   saved = a_and_b("a b c | c a").save()
   expect Model.restore(saved + [0]) fails :damaged
