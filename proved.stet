@@ -1,7 +1,7 @@
 // The laws that are about several calls. Each makes the real calls, and nothing calls it. This file
 // has no `pub module` line, so the package's users can't import it.
 
-import ./topics { Model, RestoreError, snapshot_decides_model }
+import ./topics { Model, RestoreError, saved_run_decides_model }
 
 // A model that's saved and restored is the same model, down to its place in the random numbers.
 pub fn save_and_restore(model: Model, max_counts: Size) -> Model fails RestoreError {
@@ -9,7 +9,7 @@ pub fn save_and_restore(model: Model, max_counts: Size) -> Model fails RestoreEr
   claim if succeeds { identical(result, model) }
 
   restored = Model.restore(model.save(), max_counts)
-  proof snapshot_decides_model(restored, model)
+  proof saved_run_decides_model(restored, model)
   restored
 }
 

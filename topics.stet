@@ -10,12 +10,13 @@ import system
 import ./lda/anchors
 import ./lda/blend as blends
 import ./lda/coherence
+import ./lda/collection { Collection }
 import ./lda/options as settings
 import ./lda/placing
 import ./lda/ranking
 import ./lda/sampler { Priors }
 import ./lda/search
-import ./lda/snapshot as snapshots { Snapshot }
+import ./lda/snapshot as snapshots { SavedRun, Snapshot }
 import ./lda/start
 import ./lda/tally { Tally, tokens_decide_counts }
 import ./lda/vocabulary { Vocabulary, is_kept, words_decide_ids }
@@ -56,6 +57,8 @@ pub type Model {
   tally: Tally,
   priors: Priors,
   rng: random.Rng,
+  // This is none if an earlier release saved the run.
+  collection: Collection?,
   // How many sweeps it has been trained for. It stops at the largest Size, which no run could
   // reach, but forged bytes can claim.
   pub readonly sweeps: Size,
@@ -118,7 +121,8 @@ pub fn Model.new(documents: [List<Text>], options: Options, take rng: random.Rng
   anchored = anchors.by_word(vocabulary, options)
   tally = start.first_tally(documents, vocabulary, anchored, options.topic_count, edit rng)
   priors = Priors { alpha: options.alpha, beta: options.beta }
-  Model { vocabulary, tally, priors, rng, sweeps: 0 }
+  collection = Collection.of(documents, options)
+  Model { vocabulary, tally, priors, rng, collection, sweeps: 0 }
 }
 
 // Draws a new topic for every token that isn't anchored, `sweeps` times over. A few hundred sweeps
@@ -316,14 +320,19 @@ fn Model.distance_to(self, document: Size, wanted: Blend) -> Distance? {
   wanted.distance(try @blend(document))
 }
 
-// Returns the whole run as bytes, including its place in the random numbers.
+// Returns the whole run as bytes, including its place in the random numbers, and the words that
+// were dropped as rare or common.
 pub fn Model.save(self) -> List<u8> {
-  claim @snapshot().is_saved_as(result)
+  claim @saved_run().is_saved_as(result)
 
-  @snapshot().encode()
+  @saved_run().encode()
 }
 
-internal fn Model.snapshot(self) -> Snapshot {
+internal fn Model.saved_run(self) -> SavedRun {
+  SavedRun { snapshot: @snapshot(), collection: copy @collection }
+}
+
+fn Model.snapshot(self) -> Snapshot {
   Snapshot {
     topic_count: @topic_count(),
     document_count: @document_count(),
@@ -345,18 +354,22 @@ pub fn Model.restore(saved: [u8], max_counts: Size = system.default_decode_limit
     fails RestoreError {
   // What a model saved is accepted, and gives a model that would save the same. See proved.stet.
   claim every original: Model {
-    if original.snapshot().is_saved_as(saved) {
+    if original.saved_run().is_saved_as(saved) {
       succeeds == original.is_restorable(max_counts)
-        and if succeeds { identical(result.snapshot(), original.snapshot()) }
+        and if succeeds { identical(result.saved_run(), original.saved_run()) }
     }
   }
 
-  snapshot = Snapshot.decode(saved, max_counts)
+  SavedRun { snapshot, collection } = SavedRun.decode(saved, max_counts)
+  vocabulary = snapshot.vocabulary()
+  tally = snapshot.tally()
+  if collection is some(whole) and not whole.matches(vocabulary, tally) { fail :damaged }
   Model {
-    vocabulary: snapshot.vocabulary(),
-    tally: snapshot.tally(),
+    vocabulary,
+    tally,
     priors: snapshot.priors,
     rng: snapshot.generator(),
+    collection,
     sweeps: snapshot.sweeps,
   }
 }
@@ -369,9 +382,9 @@ internal spec fn Model.is_restorable(self, max_counts: Int) -> Bool {
 
 spec fn Model.has_working_generator(self) -> Bool { sampler.is_working(@rng) }
 
-// A snapshot leaves out nothing that a model depends on.
-internal proof fn snapshot_decides_model(first: Model, second: Model) {
-  require identical(first.snapshot(), second.snapshot())
+// A saved run leaves out nothing that a model depends on.
+internal proof fn saved_run_decides_model(first: Model, second: Model) {
+  require identical(first.saved_run(), second.saved_run())
   claim identical(first, second)
 
   // The ids and the counts are all that it leaves out.

@@ -597,7 +597,9 @@ type Forgery =
   | stuck_generator
 
 test "a snapshot that breaks a rule is refused, though its checksum is right" {
-  var forged = Snapshot.decode(a_and_b("a b c").save(), 100)
+  var run = SavedRun.decode(a_and_b("a b c").save(), 100)
+  if each(true, false) { run.collection = none }
+  edit forged = run.snapshot
   match each(Forgery.all) {
     :moved_anchor => forged.tokens[0].topic = 1
     :no_topic => forged.tokens[2].topic = 2
@@ -612,12 +614,14 @@ test "a snapshot that breaks a rule is refused, though its checksum is right" {
     }
   }
 
-  expect Model.restore(forged.encode()) fails :damaged
+  expect Model.restore(run.encode()) fails :damaged
 }
 
 test "a model whose bytes claim the most sweeps that there can be still trains" {
   var original = trained(samples.documents("a b c | c a"))
-  var forged = Model.restore(Snapshot { ..original.snapshot(), sweeps: Size.largest() }.encode())
+  var run = original.saved_run()
+  run.snapshot.sweeps = Size.largest()
+  var forged = Model.restore(run.encode())
   original.train(2)
   forged.train(2)
   expect forged.tally == original.tally and forged.sweeps == Size.largest()

@@ -1,9 +1,11 @@
-// The saved form of a run, which is a Snapshot's bytes after their CRC-32. It has no counts. Those
-// are made again from the tokens, so that no file can give a model counts that don't add up.
+// The saved form of a run, which is a CRC-32, a Snapshot's bytes and then a Collection's. It has no
+// counts. Those are made again from the tokens, so that no file can give a model counts that don't
+// add up.
 
 import bytes { Bytes }
 import crc
 import random
+import ./collection { Collection }
 import ./options { TopicCount }
 import ./sampler { Priors }
 import ./tally { Tally, Token }
@@ -25,6 +27,9 @@ pub data Snapshot {
 
 Snapshot is Bytes { is_saved = true }
 
+// Earlier releases saved no collection, and a run of theirs is saved again in their form.
+pub data SavedRun { snapshot: Snapshot, collection: Collection? }
+
 pub type RestoreError = damaged | too_large
 
 RestoreError is Shown {
@@ -36,27 +41,35 @@ RestoreError is Shown {
   }
 }
 
-// Whether `saved` is this snapshot's bytes after their checksum.
-pub spec fn Snapshot.is_saved_as(self, saved: [u8]) -> Bool {
+// Whether `saved` is this run's bytes after their checksum.
+pub spec fn SavedRun.is_saved_as(self, saved: [u8]) -> Bool {
   opaque
   saved.size >= checksum_size
     and little_endian(saved[..checksum_size]) == crc.crc32_of(0, saved[checksum_size..])
-    and bytes.spells(saved[checksum_size..], self)
+    and any end in checksum_size..=saved.size {
+      bytes.spells(saved[checksum_size..end], @snapshot)
+        and if @collection is some(collection) {
+          end < saved.size and bytes.spells(saved[end..], collection)
+        } else {
+          end == saved.size
+        }
+    }
 }
 
 pub spec fn Snapshot.table_size(self) -> Int { (@document_count + @words.size + 1) * @topic_count }
 
-pub fn Snapshot.encode(self) -> List<u8> {
+pub fn SavedRun.encode(self) -> List<u8> {
   claim @is_saved_as(result)
 
-  body = bytes.encode(self)
+  var body = bytes.encode(@snapshot)
+  if @collection is some(collection) { bytes.encode_to(collection, edit body) }
   concat([crc.crc32(0, body).le_bytes(), body])
 }
 
-pub fn Snapshot.decode(saved: [u8], max_counts: Size) -> Snapshot fails RestoreError {
-  claim every original: Snapshot {
+pub fn SavedRun.decode(saved: [u8], max_counts: Size) -> SavedRun fails RestoreError {
+  claim every original: SavedRun {
     if original.is_saved_as(saved) {
-      if original.table_size() <= max_counts {
+      if original.snapshot.table_size() <= max_counts {
         succeeds and identical(result, original)
       } else {
         fails
@@ -67,12 +80,16 @@ pub fn Snapshot.decode(saved: [u8], max_counts: Size) -> Snapshot fails RestoreE
   checksum = saved.le32(0) else fail :damaged
   body = saved[checksum_size..]
   if crc.crc32(0, body) != checksum { fail :damaged }
-  snapshot = bytes.try_decode<Snapshot>(body) else fail :damaged
+  var end = 0
+  snapshot = bytes.try_decode_at<Snapshot>(body, edit end) else fail :damaged
 
   // There's a row of counts for each document, each word and the whole collection.
   rows = snapshot.document_count + snapshot.words.size + 1
   if rows > max_counts / snapshot.topic_count { fail :too_large }
-  snapshot
+
+  if end == body.size { return SavedRun { snapshot, collection: none } }
+  collection = bytes.try_decode<Collection>(body[end..]) else fail :damaged
+  SavedRun { snapshot, collection }
 }
 
 pub fn Snapshot.generator(self) -> random.Rng fails RestoreError {

@@ -42,13 +42,13 @@ test "every call works on a model of any tokens, priors and sweeps" (
     sweeps,
   }
 
-  expect_usable(Model.restore(forged.encode()))
+  expect_usable(Model.restore(SavedRun { snapshot: forged, collection: none }.encode()))
 }
 
 test "a model with a byte changed is either refused, or takes every call" {
   documents = samples.documents("a b c | | c a")
-  var body =
-    bytes.encode(Model.new(documents, Options { topic_count: 2 }, random.new(1)).snapshot())
+  saved = Model.new(documents, Options { topic_count: 2 }, random.new(1)).save()
+  var body = copy saved[checksum_size..]
   at = each(0..body.size)
   for byte in [u8(0), 1, 2, 3, 'a', 0x7f, 0xff] {
     body[at] = byte

@@ -76,6 +76,13 @@ pub fn Tally.add(edit self, token: Token) {
   @by_document[token.document][token.topic] += 1
 }
 
+// Each document's tokens, in order.
+pub fn Tally.tokens_by_document(self) -> List<List<Token>> {
+  var groups = List.filled(@by_document.size, List<Token>())
+  for token in @tokens { groups[token.document].push(token) }
+  groups
+}
+
 // The words of a document's tokens, in order.
 pub spec fn Tally.words_in(self, document: Int) -> [Size] {
   @tokens.filter(token => token.document == document).map(token => token.word)
