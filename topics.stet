@@ -1,16 +1,17 @@
 // Discovers the topics that documents share, by latent Dirichlet allocation.
 //
-// A document is a list of tokens, and is known by its position among those that the model was made
-// from. Topics are numbered from 0.
+// A document is a list of tokens, and is known by its position among those that the model has been
+// given. Topics are numbered from 0.
 
 pub module
 
 import random
 import system
-import ./lda/anchors
+import ./lda/anchors as anchor_rules
 import ./lda/blend as blends
 import ./lda/coherence
 import ./lda/collection { Collection }
+import ./lda/growth
 import ./lda/options as settings
 import ./lda/placing
 import ./lda/ranking
@@ -22,7 +23,7 @@ import ./lda/tally { Tally, tokens_decide_counts }
 import ./lda/vocabulary { Vocabulary, is_kept, words_decide_ids }
 
 pub type Anchor = settings.Anchor
-pub type BadAnchor = anchors.BadAnchor
+pub type BadAnchor = anchor_rules.BadAnchor
 pub type Blend = blends.Blend
 pub type Distance = blends.Distance
 pub type Match = search.Match
@@ -50,6 +51,15 @@ pub data Topic {
   // This is none if the topic has fewer than two words.
   coherence: Coherence?,
   is_incoherent: Bool,
+}
+
+// Why a run that an earlier release saved refuses every addition.
+pub data SavedByEarlierRelease {}
+
+SavedByEarlierRelease is Shown {
+  fn text(self) -> Text {
+    "can't add to this model: an earlier release saved it, without its options and dropped words"
+  }
 }
 
 pub type Model {
@@ -118,11 +128,46 @@ pub fn Model.new(documents: [List<Text>], options: Options, take rng: random.Rng
   }
 
   vocabulary = Vocabulary.choose(documents, options)
-  anchored = anchors.by_word(vocabulary, options)
+  anchored = anchor_rules.by_word(vocabulary, options)
   tally = start.first_tally(documents, vocabulary, anchored, options.topic_count, edit rng)
   priors = Priors { alpha: options.alpha, beta: options.beta }
   collection = Collection.of(documents, options)
   Model { vocabulary, tally, priors, rng, collection, sweeps: 0 }
+}
+
+// Adds a batch of documents and anchors, and returns the number of its first document. The model's
+// options then apply to the whole collection, which may keep or drop words of earlier documents.
+// A token that stays is only moved by an anchor, and a batch that's refused changes nothing.
+//
+// Each call goes over the whole collection, so add many documents at once if you can.
+pub fn Model.add(edit self, documents: [List<Text>] = [], anchors: [Anchor] = []) -> Size
+    fails BadAnchor | SavedByEarlierRelease {
+  collection = @collection else fail SavedByEarlierRelease {}
+  first = @document_count()
+  if documents.is_empty() and anchors.is_empty() { return first }
+
+  options = Options {
+    topic_count: @topic_count(),
+    // The old ones come first, so that a clash is blamed on a new one.
+    anchors: @anchors() + anchors,
+    stop_words: collection.stop_words,
+    min_documents: collection.min_documents,
+    max_document_share: collection.max_document_share,
+  }
+
+  whole = collection.spelled() + documents
+  vocabulary = Vocabulary.choose(whole, options)
+  anchored = anchor_rules.by_word(vocabulary, options)
+
+  words = growth.Words { before: @vocabulary, after: vocabulary, anchors: anchored }
+  @tally = growth.grown(@tally, whole, words, edit @rng)
+  @vocabulary = vocabulary
+  @collection = Collection.of(whole, options)
+  first
+}
+
+fn Model.anchors(self) -> List<Anchor> {
+  @vocabulary.words.filter_map(word => @anchor_of(word).map(topic => Anchor { word, topic }))
 }
 
 // Draws a new topic for every token that isn't anchored, `sweeps` times over. A few hundred sweeps

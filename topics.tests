@@ -575,6 +575,20 @@ test "a run goes as it did before there were additions, whether it's restored or
     == [[1, 1, 1], [0, 0, 0], [0, 0, 3], [0, 1, 1]]
 }
 
+test "a run that an earlier release saved refuses every addition, however often it's saved" {
+  saved = from_hex(each(after_300_sweeps, before_additions))
+  var model = Model.restore(saved)
+  for _ in 0..2 {
+    expect model.add([["a"]]) fails SavedByEarlierRelease {}
+    expect model.add(anchors: [Anchor { word: "a", topic: 0 }]) fails SavedByEarlierRelease {}
+    expect model.add() fails SavedByEarlierRelease {}
+    expect model.save() == saved
+    model = Model.restore(model.save())
+  }
+
+  expect "{SavedByEarlierRelease {}}".contains("an earlier release saved it")
+}
+
 test "bytes that were changed, cut short or added to are refused" {
   saved = a_and_b("a b c | c a").save()
   expect Model.restore(saved + [0]) fails :damaged

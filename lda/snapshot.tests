@@ -4,6 +4,7 @@ import /topics { Model, Options }
 import ./samples
 
 fn expect_usable(take model: Model) {
+  if model.saved_run().collection is not none { _ = model.add([["a", "new"]]) }
   model.train(2)
   expect model.topics().sum(topic => topic.token_count) == model.token_count()
   expect Model.restore(model.save()).save() == model.save()

@@ -1,0 +1,112 @@
+// Adds documents and anchors to models, as a user would.
+
+import random
+import topics { Anchor, BadAnchor, Blend, Model, Options }
+import /lda/samples
+
+const two_topics = Options { topic_count: 2 }
+
+fn anchor(word: Str, topic: Size) -> Anchor { Anchor { word, topic } }
+
+// A test that calls this runs with several seeds.
+fn model_of(text: Str, options: Options) -> Model {
+  Model.new(samples.documents(text), options, random.new(each(1..=5)))
+}
+
+fn document_counts(model: Model) -> List<List<Size>> {
+  List.filled_by(model.document_count(), document => copy model.counts_of_document(document))
+}
+
+fn lengths(model: Model) -> List<Int> { document_counts(model).map(counts => counts.sum()) }
+
+fn kept(model: Model, line: Str) -> Text {
+  samples.tokens(line).filter(word => model.has_word(word)).join(" ")
+}
+
+test "new documents take the next numbers, and every call covers them" {
+  var model =
+    model_of("a b | c d", Options { ..two_topics, anchors: [anchor("a", 0), anchor("c", 1)] })
+  model.train(5)
+  before = document_counts(model)
+  expect model.add(samples.documents("a e e | | c")) == 2
+  expect model.document_count() == 5 and model.token_count() == 8 and model.sweeps == 5
+  expect document_counts(model)[..2] == before and model.blend(3) is none
+
+  matches = model.search(Blend.of([0.0, 1.0]) else panic("the weights are valid"), limit: 10)
+  expect matches.size == 4 and matches.any(found => found.document == 4 and found.distance == 0.0)
+}
+
+test "a rare word that comes into range is kept in the earlier documents too, even after a save" {
+  options = Options { ..two_topics, stop_words: ["the"], min_documents: 2 }
+  var model = model_of("the a b b | the a c", options)
+  expect model.token_count() == 2
+  expect model.add(samples.documents("the b d")) == 2
+  expect kept(model, "the a b c d") == "a b" and lengths(model) == [3, 1, 1]
+
+  model = Model.restore(model.save())
+  expect model.add(samples.documents("c d")) == 3
+  expect kept(model, "the a b c d") == "a b c d" and lengths(model) == [3, 2, 2, 2]
+}
+
+test "a word that becomes too common is dropped everywhere, and can come back" {
+  var model = model_of("a b | c d", Options { ..two_topics, max_document_share: 0.5 })
+  expect model.token_count() == 4
+  expect model.add([["a"]]) == 2
+  expect not model.has_word("a") and model.token_count() == 3
+  expect model.blend(2) is none and model.place(["a"]) is none
+
+  expect model.add([["e"]]) == 3
+  expect model.has_word("a") and model.token_count() == 6 and model.blend(2) is not none
+}
+
+test "a new anchor takes all its word's tokens at once, even if they were dropped" {
+  var model = model_of("a b x | a b", Options { ..two_topics, min_documents: 2 })
+  before = copy model
+  expect model.token_count() == 4
+  expect model.add(anchors: [anchor("x", 1), anchor("a", 0)]) == 2
+  expect model.token_count() == 5 and model.counts_of_word("b") == before.counts_of_word("b")
+  for sweeps in [0, 50] {
+    model.train(sweeps)
+    expect model.counts_of_word("x") == [0, 1] and model.counts_of_word("a") == [2, 0]
+  }
+
+  saved = model.save()
+  expect model.add(anchors: [anchor("a", 0)]) == 2
+  expect model.save() == saved
+}
+
+test "an anchor brings back a common word, and keeps it in later additions" {
+  var model = model_of("a b | a c", Options { ..two_topics, max_document_share: 0.5 })
+  _ = model.add(anchors: [anchor("a", 1)])
+  expect model.counts_of_word("a") == [0, 2]
+  _ = model.add([["a"]])
+  expect model.counts_of_word("a") == [0, 3]
+}
+
+test "a batch that's refused, or empty, changes nothing" {
+  options = Options { ..two_topics, stop_words: ["the"], anchors: [anchor("a", 0)] }
+  var model = model_of("a b | c the", options)
+  saved = model.save()
+  first = anchor("b", 1)
+  match each(0..=5) {
+    0 => expect model.add([["z"]], [first, anchor("a", 1)]) fails BadAnchor.second_topic(Anchor {
+      word: "a",
+      topic: 1,
+    })
+    1 => expect model.add([["z"]], [first, anchor("b", 0)]) fails BadAnchor.second_topic(_)
+    2 => expect model.add([["z"]], [first, anchor("the", 0)]) fails BadAnchor.stop_word(_)
+    3 => expect model.add([["z"]], [first, anchor("q", 0)]) fails BadAnchor.not_in_documents(_)
+    4 => expect model.add([["z"]], [first, anchor("z", 2)]) fails BadAnchor.no_such_topic(_)
+    else => expect model.add() == 2
+  }
+
+  expect model.save() == saved
+  expect model.add([["z"]], [first, anchor("z", 1)]) == 2
+  expect model.counts_of_word("z") == [0, 1] and model.counts_of_word("b") == [0, 1]
+}
+
+test "tied words go by where they first appeared, and not by when they were kept" {
+  var model = model_of("b a | a", Options { topic_count: 1, min_documents: 2 })
+  _ = model.add([["b"]])
+  expect model.topics()[0].words.map(entry => "{entry.word} {entry.count}") == ["b 2", "a 2"]
+}
