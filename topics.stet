@@ -160,7 +160,7 @@ pub fn Model.add(edit self, documents: [List<Text>] = [], anchors: [Anchor] = []
   anchored = anchor_rules.by_word(vocabulary, options)
 
   words = growth.Words { before: @vocabulary, after: vocabulary, anchors: anchored }
-  @tally = growth.grown(@tally, whole, words, edit @rng)
+  @tally = growth.grown(@tally, whole, words, @priors, edit @rng)
   @vocabulary = vocabulary
   @collection = Collection.of(whole, options)
   first

@@ -74,6 +74,18 @@ test "training draws what the textbook would, with the caller's priors" (
   expect_textbook_run(spelled(words + [[1, 2]]), options, alpha, beta, seed)
 }
 
+test "training after an addition draws what the textbook would, over the whole collection" {
+  documents = samples.themed_documents()
+  var model = trained(documents[..4], Options { ..three_topics, alpha: 0.4, beta: 0.2 })
+  _ = model.add(documents[4..])
+
+  textbook = Textbook { topic_count: 3, word_count: 36, alpha: 0.4, beta: 0.2, anchored_words: [] }
+  var tokens = copy model.tally.tokens, rng = copy model.rng
+  model.train(1)
+  textbook.sweep(edit tokens, edit rng)
+  expect model.tally.tokens == tokens and tokens.size == 600 and model.sweeps == 101
+}
+
 test "the default priors are 0.1 and 0.01" {
   expect_textbook_run(samples.themed_documents(), three_topics, alpha: 0.1, beta: 0.01, seed: 1)
 }

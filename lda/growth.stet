@@ -1,6 +1,8 @@
 // Carries a tally over to a collection that has more documents or anchors, and so other words.
 
 import random
+import ./joining
+import ./sampler { Priors }
 import ./tally { Tally, Token }
 import ./vocabulary { Vocabulary }
 
@@ -9,7 +11,13 @@ pub data Words { before: read Vocabulary, after: read Vocabulary, anchors: [Size
 
 // Returns a tally of all the documents, of which `earlier` has the first ones. Its tokens are in
 // the order that a new model's would be.
-pub fn grown(earlier: Tally, documents: [List<Text>], words: Words, edit rng: random.Rng) -> Tally {
+pub fn grown(
+  earlier: Tally,
+  documents: [List<Text>],
+  words: Words,
+  priors: Priors,
+  edit rng: random.Rng,
+) -> Tally {
   learned = staying_tokens(earlier, words)
   staying = learned.tokens_by_document()
   was_kept = words.after.words.map(word => words.before.has(word))
@@ -23,7 +31,7 @@ pub fn grown(earlier: Tally, documents: [List<Text>], words: Words, edit rng: ra
       ids.map(word => words.anchors[word])
     }
 
-    topics = settled.map(topic => topic else Size(rng.below(tally.by_topic.size)))
+    topics = joining.first_topics(learned, priors, ids, settled, edit rng)
     add_document(edit tally, document, ids, topics)
   }
 

@@ -19,7 +19,11 @@ data Evidence { count: F64, likelihoods: List<F64> }
 // Returns none if there are no words.
 pub fn blend_of(tally: Tally, priors: Priors, take words: List<Size>) -> Blend? {
   if words.is_empty() { return none }
+  Blend.of(counts_of(tally, priors, words)) else panic("the counts add up to the number of words")
+}
 
+// Returns how many of the words' tokens each topic gets.
+pub fn counts_of(tally: Tally, priors: Priors, take words: List<Size>) -> List<F64> {
   words.sort()
   evidence = words.chunks_by(word => word).map(run => Evidence {
     count: F64(run.size),
@@ -34,10 +38,11 @@ pub fn blend_of(tally: Tally, priors: Priors, take words: List<Size>) -> Blend? 
     if moved < settled_share * F64(words.size) { break }
   }
 
-  Blend.of(counts) else panic("the counts add up to the number of words")
+  counts
 }
 
-fn likelihoods_of(tally: Tally, priors: Priors, word: Size) -> List<F64> {
+// How likely each topic is to produce a word.
+pub fn likelihoods_of(tally: Tally, priors: Priors, word: Size) -> List<F64> {
   if tally.anchors[word] is some(anchor) {
     return List.filled_by(tally.by_topic.size, topic => if topic == anchor { 1.0 } else { 0.0 })
   }

@@ -1,0 +1,97 @@
+// None of these tests trains a model after adding to it.
+
+import /topics { Anchor, Model, Options }
+import ./samples
+
+const football = "goal match keeper striker"
+const baking = "bread flour dough oven"
+
+const two_topics = Options {
+  topic_count: 2,
+  anchors: [Anchor { word: "goal", topic: 0 }, Anchor { word: "bread", topic: 1 }],
+}
+
+// Trains a model on 50 documents of each theme, followed by the others.
+fn trained(options: Options, others: [List<Text>] = [], seed: Int = 1) -> Model {
+  themed = List.filled(50, samples.tokens(football)) + List.filled(50, samples.tokens(baking))
+  var model = Model.new(themed + others, options, random.new(seed))
+  model.train(200)
+  model
+}
+
+fn added_counts(edit model: Model, line: Str) -> List<Size> {
+  document = model.add([samples.tokens(line)])
+  model.counts_of_document(document)
+}
+
+test "a new document starts in its theme's topic, with the new words that come first in it" {
+  set_time_limit(120s)
+
+  var successes = 0
+  for seed in 1..=100 {
+    var model = trained(two_topics, seed: seed)
+    counts = added_counts(edit model, "rye rye flour dough oven flour dough oven flour dough")
+    if counts[1] >= 9 { successes += 1 }
+  }
+
+  expect successes >= 90
+}
+
+test "a new word follows one known word, wherever it stands, and goes to no other topic" {
+  var model = trained(Options { ..two_topics, topic_count: 10 })
+  expect model.counts()[2..].all(count => count < 20)
+  new_words = " rye".repeat(50)
+  flour: List<Size> = model.counts_of_word("flour") else panic("it's kept")
+  for topic, count in added_counts(edit model, each("{new_words} flour", "flour {new_words}")) {
+    expect count == 0 or flour[topic] > 0
+  }
+
+  expect model.similar_to(100).all(found => found.document >= 50)
+}
+
+test "known words go to their own themes, and a new word is shared out as they are" {
+  var model = trained(two_topics)
+  _ = added_counts(edit model, "rye ".repeat(1000) + "keeper flour dough bread")
+  expect model.counts_of_word("keeper") == [51, 0] and model.counts_of_word("flour") == [0, 51]
+  expect model.counts_of_word("rye") is some(counts) and 200 < counts[0] < 300
+}
+
+test "a word of two themes starts by the words around it, unless alpha is large" {
+  others = samples.documents("{football} roll | {baking} roll |".repeat(20))
+  var run = trained(two_topics, others).saved_run()
+  (line, topic) = each((football, 0), (baking, 1))
+  (alpha, least, most) = each((0.1, 190, 200), (1000.0, 75, 125))
+  run.snapshot.priors.alpha = alpha
+
+  var model = Model.restore(run.encode())
+  before: List<Size> = model.counts_of_word("roll") else panic("it's kept")
+  _ = model.add(List.filled(200, samples.tokens("roll {line}")))
+  after = model.counts_of_word("roll") else panic("it's kept")
+  expect least <= after[topic] - before[topic] <= most
+}
+
+test "a word that comes into range goes by each document that it's in" {
+  others = samples.documents("cup cup cup {football}")
+  var model = trained(Options { ..two_topics, min_documents: 2 }, others, seed: each(1..=5))
+  expect added_counts(edit model, "cup cup {baking}") == [0, 6]
+  expect model.counts_of_document(100) == [7, 0]
+}
+
+test "a new word follows an anchor of its own batch" {
+  var model = trained(two_topics)
+  _ = model.add([samples.tokens("rye ".repeat(20) + "spelt")], [Anchor { word: "spelt", topic: 1 }])
+  expect model.counts_of_word("rye") == [0, 20]
+}
+
+test "with nothing to go by, tokens start at random, and each addition draws afresh" {
+  var model = trained(Options { ..two_topics, topic_count: 4 })
+  first = added_counts(edit model, "rye ".repeat(800))
+  second = added_counts(edit model, "spelt ".repeat(800))
+  expect first != second and (first + second).all(count => 150 < count < 250)
+}
+
+test "tokens can be added at the ends of the priors' range, and to a model that has none" {
+  options = Options { topic_count: 5, alpha: each(1e-50, 1e50), beta: each(1e-50, 1e50) }
+  var model = Model.new(each([], samples.documents("a b | b c")), options, random.new(1))
+  expect added_counts(edit model, "a c c d").sum() == 4
+}
