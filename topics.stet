@@ -142,7 +142,7 @@ pub fn Model.new(documents: [List<Text>], options: Options, take rng: random.Rng
 // Each call goes over the whole collection, so add many documents at once if you can.
 pub fn Model.add(edit self, documents: [List<Text>] = [], anchors: [Anchor] = []) -> Size
     fails BadAnchor | SavedByEarlierRelease {
-  collection = @collection else fail SavedByEarlierRelease {}
+  var collection = @collection else fail SavedByEarlierRelease {}
   first = @document_count()
   if documents.is_empty() and anchors.is_empty() { return first }
 
@@ -155,14 +155,15 @@ pub fn Model.add(edit self, documents: [List<Text>] = [], anchors: [Anchor] = []
     max_document_share: collection.max_document_share,
   }
 
-  whole = collection.spelled() + documents
-  vocabulary = Vocabulary.choose(whole, options)
+  collection.add(documents)
+  vocabulary = Vocabulary.choose(collection.spelled(), options)
   anchored = anchor_rules.by_word(vocabulary, options)
 
+  // Nothing can be refused from here on.
   words = growth.Words { before: @vocabulary, after: vocabulary, anchors: anchored }
-  @tally = growth.grown(@tally, whole, words, @priors, edit @rng)
+  @tally = growth.grown(@tally, collection.kept_ids(vocabulary), words, @priors, edit @rng)
   @vocabulary = vocabulary
-  @collection = Collection.of(whole, options)
+  @collection = collection
   first
 }
 

@@ -21,26 +21,44 @@ pub type Collection {
 pub Collection is Bytes { is_saved = true }
 
 pub fn Collection.of(documents: [List<Text>], options: Options) -> Collection {
-  stop_words = Set.of(options.stop_words)
-  var seen = Vocabulary.of([]), numbered = List<List<Size>>()
-  for tokens in documents { numbered.push(number_words(tokens, stop_words, edit seen)) }
-
-  Collection {
+  var collection = Collection {
     stop_words: options.stop_words,
     min_documents: options.min_documents,
     max_document_share: options.max_document_share,
-    words: seen.words,
-    documents: numbered,
+    words: [],
+    documents: [],
+  }
+
+  collection.add(documents)
+  collection
+}
+
+pub fn Collection.add(edit self, documents: [List<Text>]) {
+  stop_words = Set.of(@stop_words)
+  var positions = Map<Text, Size>()
+  for position, word in @words { positions[word] = position }
+
+  for tokens in documents {
+    @documents.push(numbered(tokens, stop_words, edit @words, edit positions))
   }
 }
 
-fn number_words(tokens: [Text], stop_words: Set<Text>, edit seen: Vocabulary) -> List<Size> {
-  var ids = List<Size>()
+// Returns the position of each token that isn't a stop word, adding those that are new to `words`.
+fn numbered(
+  tokens: [Text],
+  stop_words: Set<Text>,
+  edit words: List<Text>,
+  edit positions: Map<Text, Size>,
+) -> List<Size> {
+  var numbers = List<Size>()
   for word in tokens {
-    if not stop_words.has(word) { ids.push(seen.add(word)) }
+    if stop_words.has(word) { continue }
+    position = positions.get_or_insert(word, words.size)
+    if position == words.size { words.push(word) }
+    numbers.push(position)
   }
 
-  ids
+  numbers
 }
 
 // The documents as they were given, less their stop words.
@@ -48,14 +66,16 @@ pub fn Collection.spelled(self) -> List<List<Text>> {
   @documents.map(tokens => tokens.map(word => @words[word]))
 }
 
+// For each document, the vocabulary's id of each token whose word is kept.
+pub fn Collection.kept_ids(self, vocabulary: Vocabulary) -> List<List<Size>> {
+  ids = @words.map(word => vocabulary.id_of(word))
+  @documents.map(tokens => tokens.filter_map(word => ids[word]))
+}
+
 // Whether a tally has these documents, each with just its words that are in the vocabulary.
 pub fn Collection.matches(self, vocabulary: Vocabulary, tally: Tally) -> Bool {
-  if @documents.size != tally.by_document.size { return false }
-  ids = @words.map(word => vocabulary.id_of(word))
-  for document, tokens in tally.tokens_by_document() {
-    kept = @documents[document].filter_map(word => ids[word])
-    if tokens.map(token => token.word) != kept { return false }
-  }
-
-  true
+  // The sizes come first, since a few forged bytes can give a tally any number of documents.
+  @documents.size == tally.by_document.size
+    and @kept_ids(vocabulary)
+      == tally.tokens_by_document().map(tokens => tokens.map(token => token.word))
 }

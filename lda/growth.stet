@@ -9,11 +9,11 @@ import ./vocabulary { Vocabulary }
 // The words that were kept before an addition and after it, and the anchor of each that's kept now.
 pub data Words { before: read Vocabulary, after: read Vocabulary, anchors: [Size?] }
 
-// Returns a tally of all the documents, of which `earlier` has the first ones. Its tokens are in
-// the order that a new model's would be.
+// Returns a tally of all the documents, which are given as their kept words' new ids. `earlier` has
+// the first of them. The tokens are in the order that a new model's would be.
 pub fn grown(
   earlier: Tally,
-  documents: [List<Text>],
+  documents: [List<Size>],
   words: Words,
   priors: Priors,
   edit rng: random.Rng,
@@ -23,8 +23,7 @@ pub fn grown(
   was_kept = words.after.words.map(word => words.before.has(word))
 
   var tally = Tally.new(earlier.by_topic.size, documents.size, words.anchors)
-  for document, tokens in documents {
-    ids = words.after.ids_of(tokens)
+  for document, ids in documents {
     settled = if document < staying.size {
       settled_topics(ids, staying[document], was_kept, words.anchors)
     } else {

@@ -14,7 +14,7 @@ pub fn Vocabulary.of(words: [Text]) -> Vocabulary {
   claim every word: Text { result.has(word) == words.has(word) }
 
   var vocabulary = Vocabulary { words: [], ids: Map() }
-  for word in words { _ = vocabulary.add(word) }
+  for word in words { vocabulary.add(word) }
   vocabulary
 }
 
@@ -32,12 +32,10 @@ pub proof fn words_decide_ids(first: Vocabulary, second: Vocabulary) {
   maps_go_by_entries()
 }
 
-// Returns the word's id, which is the next one if the word is new.
-pub fn Vocabulary.add(edit self, word: Str) -> Size {
-  if @ids.get(word) is some(id) { return id }
+fn Vocabulary.add(edit self, word: Str) {
+  if @ids.has(word) { return }
   @ids[word] = @words.size
   @words.push(word)
-  @words.size - 1
 }
 
 pub fn Vocabulary.id_of(self, word: Str) -> Size? {

@@ -8,6 +8,7 @@ const document_length = 200
 const theme_count = 50
 const words_per_theme = 400
 const sweeps = 4
+const added_count = 100
 
 // Each document has two themes, and a theme's first words are its commonest.
 fn make_document(edit rng: random.Rng) -> List<Text> {
@@ -27,13 +28,31 @@ fn check(holds: Bool, rule: Str) {
   if not holds { panic("broken: {rule}") }
 }
 
+// Adds the same batch to two models that are alike.
+fn check_addition(edit model: Model, edit resumed: Model, edit rng: random.Rng) {
+  batch = List.filled_by(added_count, _ => make_document(edit rng))
+  var start = Clock.monotonic()
+  check(model.add(batch) == document_count, "added documents take the next numbers")
+  report("add {added_count} documents", edit start)
+
+  total = (document_count + added_count) * document_length
+  check(model.counts().sum() == total, "the counts add up after an addition")
+  for document in 0..document_count {
+    is_same = model.counts_of_document(document) == resumed.counts_of_document(document)
+    check(is_same, "an addition moves no token")
+  }
+
+  _ = resumed.add(batch)
+  check(resumed.save() == model.save(), "a restored run takes an addition alike")
+}
+
 fn main() {
   var rng = random.new(1)
   documents = List.filled_by(document_count, _ => make_document(edit rng))
   options = Options { topic_count: theme_count, anchors: [Anchor { word: "t0w0", topic: 7 }] }
 
   var start = Clock.monotonic()
-  var model = Model.new(documents, options, rng)
+  var model = Model.new(documents, options, copy rng)
   report("new", edit start)
   first_blends = List.filled_by(document_count, document => model.blend(document))
   model.train(sweeps)
@@ -59,4 +78,6 @@ fn main() {
   check(model.counts().sum() == document_count * document_length, "the counts add up")
   counts = model.counts_of_word("t0w0") else panic("an anchored word is kept")
   check(counts[7] == counts.sum(), "an anchored word stays in its topic")
+
+  check_addition(edit model, edit resumed, edit rng)
 }
