@@ -10,7 +10,7 @@ import system
 import ./lda/anchors as anchor_rules
 import ./lda/blend as blends
 import ./lda/coherence
-import ./lda/collection { Collection }
+import ./lda/collection { Collection, explains_alike, keeps_same_tokens }
 import ./lda/growth
 import ./lda/options as settings
 import ./lda/placing
@@ -19,7 +19,7 @@ import ./lda/sampler { Priors }
 import ./lda/search
 import ./lda/snapshot as snapshots { SavedRun, Snapshot }
 import ./lda/start
-import ./lda/tally { Tally, tokens_decide_counts }
+import ./lda/tally { Tally, same_corpus_has_same_words, tokens_decide_counts }
 import ./lda/vocabulary { Vocabulary, is_kept, words_decide_ids }
 
 pub type Anchor = settings.Anchor
@@ -75,6 +75,7 @@ pub type Model {
 }
   claim @tally.by_word.size == @vocabulary.words.size
   claim @tally.by_topic.size >= 1
+  claim if @collection is some(collection) { collection.explains(@vocabulary, @tally) }
 
 // Makes a model that isn't trained yet. It keeps `rng`, and takes all its random numbers from that.
 pub fn Model.new(documents: [List<Text>], options: Options, take rng: random.Rng) -> Model
@@ -132,6 +133,7 @@ pub fn Model.new(documents: [List<Text>], options: Options, take rng: random.Rng
   tally = start.first_tally(documents, vocabulary, anchored, options.topic_count, edit rng)
   priors = Priors { alpha: options.alpha, beta: options.beta }
   collection = Collection.of(documents, options)
+  proof keeps_same_tokens(collection, documents, options, vocabulary)
   Model { vocabulary, tally, priors, rng, collection, sweeps: 0 }
 }
 
@@ -198,6 +200,7 @@ pub fn Model.train(edit self, sweeps: Size) {
 
 fn Model.sweep(edit self) {
   sampler.sweep(edit @tally, @priors, edit @rng)
+  proof same_corpus_has_same_words(@tally, old @tally)
   if @sweeps < Size.largest() { @sweeps += 1 }
 }
 
@@ -409,7 +412,17 @@ pub fn Model.restore(saved: [u8], max_counts: Size = system.default_decode_limit
   SavedRun { snapshot, collection } = SavedRun.decode(saved, max_counts)
   vocabulary = snapshot.vocabulary()
   tally = snapshot.tally()
-  if collection is some(whole) and not whole.matches(vocabulary, tally) { fail :damaged }
+  if collection is some(whole) {
+    prove every original: Model {
+      if original.saved_run().is_saved_as(saved) { whole.explains(vocabulary, tally) }
+    } by {
+      tokens_decide_counts(original.tally, tally)
+      explains_alike(whole, original.vocabulary, vocabulary, tally)
+    }
+
+    if not whole.matches(vocabulary, tally) { fail :damaged }
+  }
+
   Model {
     vocabulary,
     tally,

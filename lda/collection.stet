@@ -1,10 +1,12 @@
 // What a model remembers so that it can choose its words again when it's added to: its rules for
 // dropping words, and its documents with all but their stop words, which can never be kept.
 
+part proofs/collection
+
 import bytes { Bytes }
 import ./options { Options, Share }
 import ./tally { Tally }
-import ./vocabulary { Vocabulary }
+import ./vocabulary { Vocabulary, words_decide_lookups }
 
 pub type Collection {
   pub readonly stop_words: List<Text>,
@@ -20,7 +22,37 @@ pub type Collection {
 
 pub Collection is Bytes { is_saved = true }
 
+pub spec fn Collection.size(self) -> Int { @documents.size }
+
+pub spec fn Collection.words_in(self, document: Int) -> [Text] {
+  require 0 <= document < @size()
+
+  @documents[document].map(word => @words[word])
+}
+
+// Whether it remembers just these documents and options.
+pub spec fn Collection.is_of(self, documents: [List<Text>], options: Options) -> Bool {
+  @has_rules_of(options) and @size() == documents.size and every document, tokens in documents {
+    @words_in(document) == tokens.filter(word => not @stop_words.has(word))
+  }
+}
+
+pub spec fn Collection.has_rules_of(self, options: Options) -> Bool {
+  @stop_words == options.stop_words
+    and @min_documents == options.min_documents
+    and identical(@max_document_share, options.max_document_share)
+}
+
+// Whether a tally has these documents, each with just its words that are in the vocabulary.
+pub spec fn Collection.explains(self, vocabulary: Vocabulary, tally: Tally) -> Bool {
+  @size() == tally.by_document.size and every document in 0..@size() {
+    tally.words_in(document) == @words_in(document).filter_map(word => vocabulary.id_of(word))
+  }
+}
+
 pub fn Collection.of(documents: [List<Text>], options: Options) -> Collection {
+  claim result.is_of(documents, options)
+
   var collection = Collection {
     stop_words: options.stop_words,
     min_documents: options.min_documents,
@@ -34,11 +66,38 @@ pub fn Collection.of(documents: [List<Text>], options: Options) -> Collection {
 }
 
 pub fn Collection.add(edit self, documents: [List<Text>]) {
+  claim @size() == (old self).size() + documents.size
+  claim every document in 0..(old self).size() {
+    @words_in(document) == (old self).words_in(document)
+  }
+
+  claim every at, tokens in documents {
+    @words_in((old self).size() + at) == tokens.filter(word => not @stop_words.has(word))
+  }
+
   stop_words = Set.of(@stop_words)
   var positions = Map<Text, Size>()
-  for position, word in @words { positions[word] = position }
+  for position, word in @words {
+    invariant are_positions(positions, @words)
 
-  for tokens in documents {
+    positions[word] = position
+  }
+
+  for done, tokens in documents {
+    invariant are_positions(positions, @words)
+    invariant @documents.size == old @documents.size + done
+    invariant every numbers in @documents {
+      every word in numbers { word < @words.size }
+    }
+
+    invariant every document in 0..(old self).size() {
+      @words_in(document) == (old self).words_in(document)
+    }
+
+    invariant every at in 0..done {
+      @words_in((old self).size() + at) == documents[at].filter(word => not @stop_words.has(word))
+    }
+
     @documents.push(numbered(tokens, stop_words, edit @words, edit positions))
   }
 }
@@ -50,8 +109,18 @@ fn numbered(
   edit words: List<Text>,
   edit positions: Map<Text, Size>,
 ) -> List<Size> {
+  proved require are_positions(positions, words)
+  claim are_positions(positions, words) and (old words).is_prefix_of(words)
+  claim every position in result { position < words.size }
+  claim result.map(position => words[position]) == tokens.filter(word => not stop_words.has(word))
+
   var numbers = List<Size>()
-  for word in tokens {
+  for at, word in tokens {
+    invariant are_positions(positions, words) and (old words).is_prefix_of(words)
+    invariant every number in numbers { number < words.size }
+    invariant numbers.map(number => words[number])
+      == tokens[..at].filter(each => not stop_words.has(each))
+
     if stop_words.has(word) { continue }
     position = positions.get_or_insert(word, words.size)
     if position == words.size { words.push(word) }
@@ -61,19 +130,39 @@ fn numbered(
   numbers
 }
 
+spec fn are_positions(positions: Map<Text, Size>, words: [Text]) -> Bool {
+  every word, position in positions { position < words.size and words[position] == word }
+}
+
 // The documents as they were given, less their stop words.
 pub fn Collection.spelled(self) -> List<List<Text>> {
+  claim result.size == @size()
+  claim every document, tokens in result { tokens == @words_in(document) }
+
   @documents.map(tokens => tokens.map(word => @words[word]))
 }
 
 // For each document, the vocabulary's id of each token whose word is kept.
 pub fn Collection.kept_ids(self, vocabulary: Vocabulary) -> List<List<Size>> {
+  claim result.size == @size()
+  claim every document, kept in result {
+    kept == @words_in(document).filter_map(word => vocabulary.id_of(word))
+  }
+
   ids = @words.map(word => vocabulary.id_of(word))
+  prove every document, tokens in @documents {
+    tokens.filter_map(word => ids[word])
+      == @words_in(document).filter_map(word => vocabulary.id_of(word))
+  } by {
+    looked_up_once(tokens, @words, ids, vocabulary)
+  }
+
   @documents.map(tokens => tokens.filter_map(word => ids[word]))
 }
 
-// Whether a tally has these documents, each with just its words that are in the vocabulary.
 pub fn Collection.matches(self, vocabulary: Vocabulary, tally: Tally) -> Bool {
+  claim result == @explains(vocabulary, tally)
+
   // The sizes come first, since a few forged bytes can give a tally any number of documents.
   @documents.size == tally.by_document.size
     and @kept_ids(vocabulary)

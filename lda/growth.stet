@@ -18,12 +18,19 @@ pub fn grown(
   priors: Priors,
   edit rng: random.Rng,
 ) -> Tally {
+  claim result.by_topic.size == earlier.by_topic.size and result.by_document.size == documents.size
+  claim result.anchors == words.anchors
+  claim every document, ids in documents { result.words_in(document) == ids }
+
   learned = staying_tokens(earlier, words)
   staying = learned.tokens_by_document()
   was_kept = words.after.words.map(word => words.before.has(word))
 
   var tally = Tally.new(earlier.by_topic.size, documents.size, words.anchors)
   for document, ids in documents {
+    invariant every token in tally.tokens { token.document < document }
+    invariant every done in 0..document { tally.words_in(done) == documents[done] }
+
     settled = if document < staying.size {
       settled_topics(ids, staying[document], was_kept, words.anchors)
     } else {
@@ -70,5 +77,19 @@ fn settled_topics(
 }
 
 fn add_document(edit tally: Tally, document: Size, ids: [Size], topics: [Size]) {
-  for at, word in ids { tally.add(Token { document, word, topic: topics[at] }) }
+  require topics.size == ids.size
+  proved require every token in tally.tokens { token.document < document }
+  claim every token in tally.tokens { token.document <= document }
+  claim every other in 0..document { tally.tokens_in(other) == (old tally).tokens_in(other) }
+  claim tally.words_in(document) == ids
+  claim tally.topics_in(document) == topics
+
+  for at, word in ids {
+    invariant every token in tally.tokens { token.document <= document }
+    invariant every other in 0..document { tally.tokens_in(other) == (old tally).tokens_in(other) }
+    invariant tally.words_in(document) == ids[..at]
+    invariant tally.topics_in(document) == topics[..at]
+
+    tally.add(Token { document, word, topic: topics[at] })
+  }
 }

@@ -46,13 +46,17 @@ pub spec fn SavedRun.is_saved_as(self, saved: [u8]) -> Bool {
   opaque
   saved.size >= checksum_size
     and little_endian(saved[..checksum_size]) == crc.crc32_of(0, saved[checksum_size..])
-    and any end in checksum_size..=saved.size {
-      bytes.spells(saved[checksum_size..end], @snapshot)
-        and if @collection is some(collection) {
-          end < saved.size and bytes.spells(saved[end..], collection)
-        } else {
-          end == saved.size
-        }
+    and any end in 0..=saved.size - checksum_size { @is_spelled_by(saved[checksum_size..], end) }
+}
+
+// Whether `body` has the snapshot up to `end`, and then any collection.
+spec fn SavedRun.is_spelled_by(self, body: [u8], end: Int) -> Bool {
+  0 <= end <= body.size
+    and bytes.spells(body[..end], @snapshot)
+    and if @collection is some(collection) {
+      end < body.size and bytes.spells(body[end..], collection)
+    } else {
+      end == body.size
     }
 }
 
@@ -62,7 +66,9 @@ pub fn SavedRun.encode(self) -> List<u8> {
   claim @is_saved_as(result)
 
   var body = bytes.encode(@snapshot)
+  spec end = body.size
   if @collection is some(collection) { bytes.encode_to(collection, edit body) }
+  prove @is_spelled_by(body, end)
   concat([crc.crc32(0, body).le_bytes(), body])
 }
 

@@ -78,14 +78,32 @@ pub fn Tally.add(edit self, token: Token) {
 
 // Each document's tokens, in order.
 pub fn Tally.tokens_by_document(self) -> List<List<Token>> {
+  claim result.size == @by_document.size
+  claim every document, group in result { group == @tokens_in(document) }
+
   var groups = List.filled(@by_document.size, List<Token>())
-  for token in @tokens { groups[token.document].push(token) }
+  for at, token in @tokens {
+    invariant every document, group in groups {
+      group == @tokens[..at].filter(each => each.document == document)
+    }
+
+    groups[token.document].push(token)
+  }
+
   groups
+}
+
+pub spec fn Tally.tokens_in(self, document: Int) -> [Token] {
+  @tokens.filter(token => token.document == document)
+}
+
+pub spec fn Tally.topics_in(self, document: Int) -> [Size] {
+  @tokens_in(document).map(token => token.topic)
 }
 
 // The words of a document's tokens, in order.
 pub spec fn Tally.words_in(self, document: Int) -> [Size] {
-  @tokens.filter(token => token.document == document).map(token => token.word)
+  @tokens_in(document).map(token => token.word)
 }
 
 // Whether two tallies differ in nothing but which topics their tokens are in.
@@ -97,6 +115,27 @@ pub spec fn Tally.has_same_corpus(self, other: Tally) -> Bool {
     and every at, token in @tokens {
       token.word == other.tokens[at].word and token.document == other.tokens[at].document
     }
+}
+
+pub proof fn same_corpus_has_same_words(first: Tally, second: Tally) {
+  require first.has_same_corpus(second)
+  claim every document: Int { first.words_in(document) == second.words_in(document) } by {
+    same_words(first.tokens, second.tokens, document)
+  }
+}
+
+proof fn same_words(first: [Token], second: [Token], document: Int) {
+  require first.size == second.size
+  require every at, token in first {
+    token.word == second[at].word and token.document == second[at].document
+  }
+
+  claim first.filter(token => token.document == document).map(token => token.word)
+    == second.filter(token => token.document == document).map(token => token.word)
+
+  if first.size > 0 {
+    same_words(first[..first.size - 1], second[..second.size - 1], document)
+  }
 }
 
 // The counts follow from the tokens, so they needn't be saved.

@@ -32,6 +32,15 @@ pub proof fn words_decide_ids(first: Vocabulary, second: Vocabulary) {
   maps_go_by_entries()
 }
 
+// The same, for code that runs, which may not rely on how a Map is laid out.
+pub proof fn words_decide_lookups(first: Vocabulary, second: Vocabulary, tokens: [Text]) {
+  require first.words == second.words
+  claim tokens.filter_map(word => first.id_of(word))
+    == tokens.filter_map(word => second.id_of(word))
+
+  prove every word in tokens { first.id_of(word) == second.id_of(word) }
+}
+
 fn Vocabulary.add(edit self, word: Str) {
   if @ids.has(word) { return }
   @ids[word] = @words.size
