@@ -19,7 +19,7 @@ import ./lda/sampler { Priors }
 import ./lda/search
 import ./lda/snapshot as snapshots { SavedRun, Snapshot }
 import ./lda/start
-import ./lda/tally { Tally, same_corpus_has_same_words, tokens_decide_counts }
+import ./lda/tally { Tally, same_corpus_has_same_words, tokens_decide_counts, topics_of }
 import ./lda/vocabulary { Vocabulary, is_kept, words_decide_ids }
 
 pub type Anchor = settings.Anchor
@@ -144,6 +144,26 @@ pub fn Model.new(documents: [List<Text>], options: Options, take rng: random.Rng
 // Each call goes over the whole collection, so add many documents at once if you can.
 pub fn Model.add(edit self, documents: [List<Text>] = [], anchors: [Anchor] = []) -> Size
     fails BadAnchor | SavedByEarlierRelease {
+  claim if fails or (documents.is_empty() and anchors.is_empty()) { identical(self, old self) }
+  claim (fails SavedByEarlierRelease) == (old @collection is none)
+  claim if succeeds {
+    result == (old self).document_count() and @document_count() == result + documents.size
+  }
+
+  claim @sweeps == old @sweeps and identical(@priors, old @priors)
+  claim @topic_count() == (old self).topic_count()
+
+  // No token that stays is moved, unless the batch anchors its word.
+  claim every word: Text {
+    if (old self).has_word(word)
+        and @has_word(word)
+        and not anchors.any(anchor => anchor.word == word) {
+      every document in 0..(old self).document_count() {
+        @topics_of(document, word) == (old self).topics_of(document, word)
+      }
+    }
+  }
+
   var collection = @collection else fail SavedByEarlierRelease {}
   first = @document_count()
   if documents.is_empty() and anchors.is_empty() { return first }
@@ -157,19 +177,42 @@ pub fn Model.add(edit self, documents: [List<Text>] = [], anchors: [Anchor] = []
     max_document_share: collection.max_document_share,
   }
 
+  spec earlier = collection
   collection.add(documents)
   vocabulary = Vocabulary.choose(collection.spelled(), options)
   anchored = anchor_rules.by_word(vocabulary, options)
 
   // Nothing can be refused from here on.
   words = growth.Words { before: @vocabulary, after: vocabulary, anchors: anchored }
-  @tally = growth.grown(@tally, collection.kept_ids(vocabulary), words, @priors, edit @rng)
+  ids = collection.kept_ids(vocabulary)
+  prove every document in 0..first { words.agree(@tally.words_in(document), ids[document]) } by {
+    prove earlier.words_in(document) == collection.words_in(document)
+    growth.staying_words_agree(words, collection.words_in(document))
+  }
+
+  prove every word: Text {
+    if vocabulary.id_of(word) is some(id) and not anchors.any(anchor => anchor.word == word) {
+      anchored[id] is none or anchored[id] == @anchor_of(word)
+    }
+  }
+
+  @tally = growth.grown(@tally, ids, words, @priors, edit @rng)
   @vocabulary = vocabulary
   @collection = collection
   first
 }
 
+// The topics of a word's tokens in a document, in order.
+spec fn Model.topics_of(self, document: Int, word: Text) -> [Size] {
+  id = @vocabulary.id_of(word) else return []
+  topics_of(@tally.tokens_in(document), id)
+}
+
 fn Model.anchors(self) -> List<Anchor> {
+  claim every anchor: Anchor {
+    result.has(anchor) == (@anchor_of(anchor.word) == anchor.topic)
+  }
+
   @vocabulary.words.filter_map(word => @anchor_of(word).map(topic => Anchor { word, topic }))
 }
 

@@ -13,6 +13,9 @@ pub fn first_topics(
   settled: [Size?],
   edit rng: random.Rng,
 ) -> List<Size> {
+  claim result.size == words.size
+  claim every at, topic in result { at < settled.size and (settled[at] else topic) == topic }
+
   counts = known_counts(learned, priors, words, settled)
   var topics = List<Size>()
   for at, word in words {

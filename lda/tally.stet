@@ -4,6 +4,11 @@
 // One occurrence of a word in a document, and the topic that it's in for now.
 pub data Token { document: Size, word: Size, topic: Size }
 
+// The topics of those tokens that are of one word, in order.
+pub spec fn topics_of(tokens: [Token], word: Int) -> [Size] {
+  tokens.filter(token => token.word == word).map(token => token.topic)
+}
+
 pub type Tally {
   // For each word, the topic that it's anchored to, if any.
   pub readonly anchors: List<Size?>,
