@@ -1,7 +1,9 @@
 // The laws that are about several calls. Each makes the real calls, and nothing calls it. This file
 // has no `pub module` line, so the package's users can't import it.
 
-import ./topics { Model, RestoreError, saved_run_decides_model }
+import random
+import ./lda/options { Anchor, Input }
+import ./topics { BadAnchor, Model, RestoreError, saved_run_decides_model }
 
 // A model that's saved and restored is the same model, down to its place in the random numbers.
 pub fn save_and_restore(model: Model, max_counts: Size) -> Model fails RestoreError {
@@ -57,4 +59,60 @@ proof fn sweeps_add_up(model: Model, first: Int, second: Int) {
   claim if model.after_sweeps(first) is some(paused) {
     identical(paused.after_sweeps(second), model.after_sweeps(first + second))
   }
+}
+
+pub type Change = train(Size) | add(List<List<Text>>, List<Anchor>)
+
+// Returns the model after a change, which it may have refused.
+fn changed(model: Model, change: Change) -> Model {
+  var next = copy model
+  match change {
+    :train(sweeps) => next.train(sweeps)
+    :add(documents, anchors) => _ = next.add(documents, anchors) catch _ { return next }
+  }
+
+  next
+}
+
+// The same additions and sweeps end in the same model, wherever it's saved and restored on the way.
+// A step that's none saves and restores `paused` alone.
+pub fn grow_with_pauses(edit paused: Model, edit whole: Model, steps: [Change?], max_counts: Size)
+    fails RestoreError {
+  claim if identical(old paused, old whole) { identical(paused, whole) }
+
+  for step in steps {
+    invariant if identical(old paused, old whole) { identical(paused, whole) }
+
+    if step is some(change) {
+      paused = changed(paused, change)
+      whole = changed(whole, change)
+    } else {
+      paused = save_and_restore(paused, max_counts)
+    }
+  }
+}
+
+// However its documents and anchors were split into batches, a model keeps what a new model of them
+// all would. `input` gathers the batches that are accepted.
+pub fn grow_in_batches(edit input: Input, take rng: random.Rng, changes: [Change]) -> Model
+    fails BadAnchor {
+  claim if succeeds { result.is_of(input.documents, input.options) }
+
+  var model = Model.new(input.documents, input.options, rng)
+  for change in changes {
+    invariant model.is_of(input.documents, input.options)
+
+    match change {
+      :train(sweeps) => model.train(sweeps)
+      :add(documents, anchors) => {
+        spec before = input
+        _ = model.add(documents, anchors) catch _ { continue }
+        input.documents.extend(documents)
+        input.options.anchors.extend(anchors)
+        prove input.follows(before, documents, anchors)
+      }
+    }
+  }
+
+  model
 }

@@ -10,9 +10,9 @@ import system
 import ./lda/anchors as anchor_rules
 import ./lda/blend as blends
 import ./lda/coherence
-import ./lda/collection { Collection, explains_alike, keeps_same_tokens }
+import ./lda/collection { Collection, explains_alike, keeps_same_tokens, keeps_same_words }
 import ./lda/growth
-import ./lda/options as settings
+import ./lda/options as settings { Input }
 import ./lda/placing
 import ./lda/ranking
 import ./lda/sampler { Priors }
@@ -128,6 +128,9 @@ pub fn Model.new(documents: [List<Text>], options: Options, take rng: random.Rng
     result.priors.alpha == options.alpha and result.priors.beta == options.beta
   }
 
+  // This sums up what it keeps, for the claims about additions to start from.
+  claim if succeeds { result.is_of(documents, options) }
+
   vocabulary = Vocabulary.choose(documents, options)
   anchored = anchor_rules.by_word(vocabulary, options)
   tally = start.first_tally(documents, vocabulary, anchored, options.topic_count, edit rng)
@@ -135,6 +138,21 @@ pub fn Model.new(documents: [List<Text>], options: Options, take rng: random.Rng
   collection = Collection.of(documents, options)
   proof keeps_same_tokens(collection, documents, options, vocabulary)
   Model { vocabulary, tally, priors, rng, collection, sweeps: 0 }
+}
+
+// Whether the model has just the words, tokens and anchors that these documents and options call
+// for, and remembers the rest.
+internal spec fn Model.is_of(self, documents: [List<Text>], options: Options) -> Bool {
+  @collection is some(collection)
+    and collection.is_of(documents, options)
+    and @topic_count() == options.topic_count
+    and (every word: Text { @has_word(word) == is_kept(word, documents, options) })
+    and (every anchor: Anchor {
+      options.anchors.has(anchor) == (@anchor_of(anchor.word) == anchor.topic)
+    })
+    and every document, tokens in documents {
+      @tally.words_in(document) == tokens.filter_map(word => @vocabulary.id_of(word))
+    }
 }
 
 // Adds a batch of documents and anchors, and returns the number of its first document. The model's
@@ -152,6 +170,17 @@ pub fn Model.add(edit self, documents: [List<Text>] = [], anchors: [Anchor] = []
 
   claim @sweeps == old @sweeps and identical(@priors, old @priors)
   claim @topic_count() == (old self).topic_count()
+
+  // It fails just if a new model of everything would, and otherwise keeps what that would.
+  claim every before: Input {
+    every after: Input {
+      if (old self).is_of(before.documents, before.options)
+          and after.follows(before, documents, anchors) {
+        succeeds == after.has_sound_anchors()
+          and if succeeds { @is_of(after.documents, after.options) }
+      }
+    }
+  }
 
   // No token that stays is moved, unless the batch anchors its word.
   claim every word: Text {
@@ -179,7 +208,34 @@ pub fn Model.add(edit self, documents: [List<Text>] = [], anchors: [Anchor] = []
 
   spec earlier = collection
   collection.add(documents)
-  vocabulary = Vocabulary.choose(collection.spelled(), options)
+  whole = collection.spelled()
+  vocabulary = Vocabulary.choose(whole, options)
+  prove every before: Input {
+    every after: Input {
+      if @is_of(before.documents, before.options) and after.follows(before, documents, anchors) {
+        collection.is_of(after.documents, after.options)
+          and (every anchor: Anchor {
+            options.anchors.has(anchor) == after.options.anchors.has(anchor)
+          })
+          and (every word: Text {
+            vocabulary.has(word) == is_kept(word, after.documents, after.options)
+          })
+          and every document, tokens in after.documents {
+            collection.words_in(document).filter_map(word => vocabulary.id_of(word))
+              == tokens.filter_map(word => vocabulary.id_of(word))
+          }
+      }
+    }
+  } by {
+    prove collection.is_of(after.documents, after.options)
+    prove every anchor: Anchor {
+      options.anchors.has(anchor) == after.options.anchors.has(anchor)
+    }
+
+    keeps_same_words(collection, after.documents, after.options, whole, options)
+    keeps_same_tokens(collection, after.documents, after.options, vocabulary)
+  }
+
   anchored = anchor_rules.by_word(vocabulary, options)
 
   // Nothing can be refused from here on.
@@ -223,6 +279,9 @@ pub fn Model.train(edit self, sweeps: Size) {
 
   // Training doesn't add, drop or change a token, a word or an anchor.
   claim @tally.has_same_corpus(old @tally) and identical(@vocabulary, old @vocabulary)
+  claim every input: Input {
+    if (old self).is_of(input.documents, input.options) { @is_of(input.documents, input.options) }
+  }
 
   // Every sweep uses the model's own priors, and they stay as they are.
   claim before sampler.sweep(_, priors, _) { identical(priors, old @priors) }

@@ -6,7 +6,7 @@ part proofs/collection
 import bytes { Bytes }
 import ./options { Options, Share }
 import ./tally { Tally }
-import ./vocabulary { Vocabulary, words_decide_lookups }
+import ./vocabulary { Vocabulary, is_kept, words_decide_lookups }
 
 pub type Collection {
   pub readonly stop_words: List<Text>,

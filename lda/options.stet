@@ -25,3 +25,24 @@ pub data Options {
   // A word that's in more than this share of the documents is dropped.
   max_document_share: Share = 1.0,
 }
+
+// All that a model has been given, with every anchor in the options. It's only for the claims.
+pub data Input { documents: List<List<Text>>, options: Options }
+
+// Whether this is `before` followed by a batch.
+pub spec fn Input.follows(self, before: Input, documents: [List<Text>], anchors: [Anchor]) -> Bool {
+  @documents == before.documents + documents
+    and @options.anchors == before.options.anchors + anchors
+    and identical(@options, Options { ..before.options, anchors: @options.anchors })
+}
+
+pub spec fn Input.has_sound_anchors(self) -> Bool {
+  every anchor in @options.anchors {
+    anchor.topic < @options.topic_count
+      and not @options.stop_words.has(anchor.word)
+      and @documents.any(tokens => tokens.has(anchor.word))
+      and every other in @options.anchors {
+        other.word != anchor.word or other.topic == anchor.topic
+      }
+  }
+}

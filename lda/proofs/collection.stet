@@ -55,3 +55,33 @@ proof fn stop_words_have_no_ids(tokens: [Text], stop_words: [Text], vocabulary: 
     stop_words_have_no_ids(tokens[..tokens.size - 1], stop_words, vocabulary)
   }
 }
+
+// The same words are kept of what a collection remembers as of what it was given.
+pub proof fn keeps_same_words(
+  collection: Collection,
+  documents: [List<Text>],
+  options: Options,
+  spelled: [List<Text>],
+  rules: Options,
+) {
+  require collection.is_of(documents, options), collection.has_rules_of(rules)
+  require spelled.size == collection.size()
+  require every document, tokens in spelled { tokens == collection.words_in(document) }
+  require every anchor in options.anchors { rules.anchors.has(anchor) }
+  require every anchor in rules.anchors { options.anchors.has(anchor) }
+  claim every word: Text {
+    is_kept(word, spelled, rules) == is_kept(word, documents, options)
+  } by {
+    if not options.stop_words.has(word) { same_frequency(spelled, documents, word) }
+  }
+}
+
+proof fn same_frequency(first: [List<Text>], second: [List<Text>], word: Text) {
+  require first.size == second.size
+  require every at, tokens in first { tokens.has(word) == second[at].has(word) }
+  claim first.count(tokens => tokens.has(word)) == second.count(tokens => tokens.has(word))
+
+  if first.size > 0 {
+    same_frequency(first[..first.size - 1], second[..second.size - 1], word)
+  }
+}
