@@ -81,8 +81,6 @@ pub fn grow_with_pauses(edit paused: Model, edit whole: Model, steps: [Change?],
   claim if identical(old paused, old whole) { identical(paused, whole) }
 
   for step in steps {
-    invariant if identical(old paused, old whole) { identical(paused, whole) }
-
     if step is some(change) {
       paused = changed(paused, change)
       whole = changed(whole, change)
@@ -100,16 +98,12 @@ pub fn grow_in_batches(edit input: Input, take rng: random.Rng, changes: [Change
 
   var model = Model.new(input.documents, input.options, rng)
   for change in changes {
-    invariant model.is_of(input.documents, input.options)
-
     match change {
       :train(sweeps) => model.train(sweeps)
       :add(documents, anchors) => {
-        spec before = input
         _ = model.add(documents, anchors) catch _ { continue }
         input.documents.extend(documents)
         input.options.anchors.extend(anchors)
-        prove input.follows(before, documents, anchors)
       }
     }
   }

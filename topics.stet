@@ -518,7 +518,6 @@ pub fn Model.restore(saved: [u8], max_counts: Size = system.default_decode_limit
     prove every original: Model {
       if original.saved_run().is_saved_as(saved) { whole.explains(vocabulary, tally) }
     } by {
-      tokens_decide_counts(original.tally, tally)
       explains_alike(whole, original.vocabulary, vocabulary, tally)
     }
 

@@ -77,22 +77,11 @@ pub fn Collection.add(edit self, documents: [List<Text>]) {
 
   stop_words = Set.of(@stop_words)
   var positions = Map<Text, Size>()
-  for position, word in @words {
-    invariant are_positions(positions, @words)
-
-    positions[word] = position
-  }
+  for position, word in @words { positions[word] = position }
 
   for done, tokens in documents {
     invariant are_positions(positions, @words)
     invariant @documents.size == old @documents.size + done
-    invariant every numbers in @documents {
-      every word in numbers { word < @words.size }
-    }
-
-    invariant every document in 0..(old self).size() {
-      @words_in(document) == (old self).words_in(document)
-    }
 
     invariant every at in 0..done {
       @words_in((old self).size() + at) == documents[at].filter(word => not @stop_words.has(word))
@@ -115,11 +104,8 @@ fn numbered(
   claim result.map(position => words[position]) == tokens.filter(word => not stop_words.has(word))
 
   var numbers = List<Size>()
-  for at, word in tokens {
+  for word in tokens {
     invariant are_positions(positions, words) and (old words).is_prefix_of(words)
-    invariant every number in numbers { number < words.size }
-    invariant numbers.map(number => words[number])
-      == tokens[..at].filter(each => not stop_words.has(each))
 
     if stop_words.has(word) { continue }
     position = positions.get_or_insert(word, words.size)

@@ -141,6 +141,7 @@ fn settled_topics(
 
   var topics = List<Size?>(), next = 0
   for done, word in ids {
+    // Each word that was kept takes the next of the tokens that stay.
     invariant next == ids[..done].count(id => is_marked(was_kept, id))
 
     if was_kept[word] {
@@ -172,8 +173,6 @@ fn add_document(edit tally: Tally, document: Size, ids: [Size], topics: [Size]) 
   claim tally.topics_in(document) == topics
 
   for at, word in ids {
-    invariant every token in tally.tokens { token.document <= document }
-    invariant every other in 0..document { tally.tokens_in(other) == (old tally).tokens_in(other) }
     invariant tally.words_in(document) == ids[..at]
     invariant tally.topics_in(document) == topics[..at]
 

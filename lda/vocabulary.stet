@@ -37,8 +37,6 @@ pub proof fn words_decide_lookups(first: Vocabulary, second: Vocabulary, tokens:
   require first.words == second.words
   claim tokens.filter_map(word => first.id_of(word))
     == tokens.filter_map(word => second.id_of(word))
-
-  prove every word in tokens { first.id_of(word) == second.id_of(word) }
 }
 
 fn Vocabulary.add(edit self, word: Str) {
