@@ -150,7 +150,16 @@ pub fn Collection.matches(self, vocabulary: Vocabulary, tally: Tally) -> Bool {
   claim result == @explains(vocabulary, tally)
 
   // The sizes come first, since a few forged bytes can give a tally any number of documents.
-  @documents.size == tally.by_document.size
-    and @kept_ids(vocabulary)
-      == tally.tokens_by_document().map(tokens => tokens.map(token => token.word))
+  if @documents.size != tally.by_document.size { return false }
+
+  var found = List.filled(@documents.size, List<Size>())
+  for at, token in tally.tokens {
+    invariant every document, ids in found {
+      ids == tally.tokens[..at].filter(each => each.document == document).map(each => each.word)
+    }
+
+    found[token.document].push(token.word)
+  }
+
+  found == @kept_ids(vocabulary)
 }
