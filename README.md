@@ -34,13 +34,14 @@ fn main() {
 [demo/main.stet](demo/main.stet) also drops stop words, and saves and resumes a run.
 
 ## Calls
-A document is known by its position in the list. Words are compared exactly, so split and lower-case
-your text first.
+Documents are numbered from 0, in the order that you give them. Words are compared exactly, so split
+and lower-case your text first.
 
 | Call | What it does |
 |-|-|
 | `Model.new(documents, options, rng)` | Makes an untrained model, which keeps the generator. It fails if an anchor's word is in no document, is a stop word or has two topics, or if its topic doesn't exist. |
 | `train(sweeps)` | Draws a new topic for every token, that many times. Call it again to go on. A few hundred sweeps are usually enough. |
+| `add(documents, anchors)` | Adds a batch, and gives the number of its first document. Either part may be left out. See below. |
 | `topics(word_limit, min_coherence)` | Gives each topic's size, its distinctive words, its coherence and an `is_incoherent` flag. |
 | `blend(document)` | Gives each topic's share of a document, or none if it has no kept token. |
 | `place(tokens)` | Gives a new document's blend. It ignores unknown words, and gives none if they all are. |
@@ -68,9 +69,43 @@ it has fewer than two words. Take the flag as advice. A real theme can score low
 its documents are short. Noise can pass if there are many topics for few documents.
 
 5,000 documents of 200 tokens, with 50 topics, took 18 s for 200 sweeps on one core, and a search of
-them took about 1 ms. A model holds 24 bytes for each token, and 8 for each topic of each word and
-each document. Each word and document also takes about 32 bytes, apart from the words' text and
-index. So with one topic, restoring can take 40 bytes for each of `max_counts`.
+them took about 1 ms. A model holds 24 bytes for each kept token, and 8 for each topic of each kept
+word and each document. Each of those also takes about 32 bytes, apart from the words' text and
+index. So with one topic, restoring can take 40 bytes for each of `max_counts`. What a model
+remembers for additions comes on top of that.
+
+## Adding to a model
+```stet
+first = model.add([["rye", "flour", "oven"]], [Anchor { word: "yeast", topic: 1 }])
+matches = model.similar_to(first)
+model.train(50)
+```
+
+Old documents and topics keep their numbers, and the options and the count of sweeps stay.
+- **Words.** The options apply to the whole collection as it now stands. A word that comes into range
+  is kept in the earlier documents too. One that becomes too common is dropped, and may come back.
+- **Anchors.** New ones join the old, and take all their words' tokens at once. The word may be in
+  any document, even if it was dropped as rare or common. A batch fails with the `BadAnchor` that a
+  new model of everything would give, and then changes nothing.
+- **Where tokens start.** A new document starts near the blend that `place` would give it, so a search
+  finds it before any more training. A word that's new to the model follows the known words of its
+  document, or starts at random if there are none. Train to let the topics take in new themes.
+
+Adding 100 documents to the 5,000 above took about 0.2 s, and up to 0.9 s with 200,000 different
+words. Each call goes over the whole collection, and briefly needs about 100 more bytes for each of
+its tokens, so add in batches.
+
+**A model and its saved bytes include the words that were dropped as rare or common,** such as names
+or secrets. Every document can be read back from them, in order, with only its stop words missing.
+In memory, that costs about 8 more bytes for each token, kept or dropped, unless it's a stop word. It
+also costs about 32 for each document and each different word, and that word's text. So dropping
+words saves less than it did. `max_counts` doesn't limit this part, which grows with the saved bytes,
+or what a later addition takes.
+
+**A run that an earlier release saved can't be added to.** It restores and trains as it did there,
+but doesn't know its options or its dropped words. So every `add` fails with `SavedByEarlierRelease`,
+even after it's saved again. Make a new model of its documents if it has to grow. An earlier release
+can't restore a model that this one made.
 
 ## What's proved
 - A new model holds each document's kept words and no others. The topics' counts add up to exactly
@@ -84,6 +119,15 @@ index. So with one topic, restoring can take 40 bytes for each of `max_counts`.
   them is only tested.
 - However a run's sweeps are split among calls, however often it's saved and restored, and whatever
   is placed on the way, it ends as the same model as a run that never paused.
+- However the documents and anchors are split into batches, and whatever training comes between, a
+  model keeps just the words, tokens and anchors that a new model of them all would, and its counts
+  add up to those tokens. A batch is refused just if that new model would be. Which anchor is blamed,
+  and why, is only tested.
+- An addition moves no token that stays, unless it anchors that token's word. It numbers its
+  documents next, and leaves the number of topics, the priors and the count of sweeps alone. One
+  that's refused or empty changes nothing.
+- The same additions and sweeps, in the same order, end in the same model, wherever it's saved and
+  restored.
 - Restoring what `save` returned gives the same model, and is only refused if it's over
   `max_counts`. That leaves out a generator whose state is all zeros, which no seed gives.
 - Whatever bytes a model is restored from, its counts match its tokens and its anchors hold.
@@ -96,8 +140,8 @@ index. So with one topic, restoring can take 40 bytes for each of `max_counts`.
 
 Placing a document can't alter the model, since the compiler only lets `place` read it.
 
-The laws about pausing are in [proved.stet](proved.stet). The proofs are about calls that end
-without a panic, and don't show that a call does. They're about one version of this package, and
+The laws about pausing and batches are in [proved.stet](proved.stet). The proofs are about calls that
+end without a panic, and don't show that a call does. They're about one version of this package, and
 rely on the claims of Stet's own libraries.
 
 ## What's only tested
@@ -109,9 +153,12 @@ rely on the claims of Stet's own libraries.
   come in order of their scores.
 - Blends and distances, including that every document with a kept token has a blend, and that
   documents that are equally far get the same distance.
-- Where tokens start, and that damaged bytes are refused. If forged bytes are accepted, the model
-  can be trained, described, searched and saved.
-- A run that the first release saved goes on as it did there.
+- Where tokens start, in a new model or an addition, and that after additions, tied words are in the
+  order that they first appeared.
+- Damaged bytes are refused. If forged bytes are accepted, the model can be added to, trained,
+  described, searched and saved.
+- A run that an earlier release saved goes on as it did there, and refuses additions. A model that's
+  never added to trains as it did in the last release.
 
 ## What's checked at run time
 A call panics if a document's number is out of range, if a blend has the wrong number of topics, or
