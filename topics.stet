@@ -210,6 +210,8 @@ pub fn Model.add(edit self, documents: [List<Text>] = [], anchors: [Anchor] = []
   collection.add(documents)
   whole = collection.spelled()
   vocabulary = Vocabulary.choose(whole, options)
+
+  // Choosing from what the model remembers is the same as choosing from all that it was given.
   prove every before: Input {
     every after: Input {
       if @is_of(before.documents, before.options) and after.follows(before, documents, anchors) {
@@ -241,11 +243,14 @@ pub fn Model.add(edit self, documents: [List<Text>] = [], anchors: [Anchor] = []
   // Nothing can be refused from here on.
   words = growth.Words { before: @vocabulary, after: vocabulary, anchors: anchored }
   ids = collection.kept_ids(vocabulary)
+
+  // An earlier document's old tokens and its new ids come from the same words, so they line up.
   prove every document in 0..first { words.agree(@tally.words_in(document), ids[document]) } by {
     prove earlier.words_in(document) == collection.words_in(document)
     growth.staying_words_agree(words, collection.words_in(document))
   }
 
+  // Only the batch brings new anchors.
   prove every word: Text {
     if vocabulary.id_of(word) is some(id) and not anchors.any(anchor => anchor.word == word) {
       anchored[id] is none or anchored[id] == @anchor_of(word)
