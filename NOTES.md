@@ -1,9 +1,10 @@
 # Notes
 
 ## Open questions
-- Should a run that an earlier release saved refuse even an empty addition? It "refuses every
-  addition", and "adding nothing changes nothing". We refuse it, which keeps both, and lets a caller
-  ask whether a model can take more.
+- Should a merge be able to take a topic's anchors along? The ticket leaves the first topic empty and
+  doesn't mention anchors, but the spec says that anchored words never leave their topics (rule 2).
+  We keep the rule, and refuse to merge a topic that has an anchor into another. The other way round
+  works if the other topic has none, but two topics that both have anchors can't be merged.
 
 ## Rules that always hold
 1. The topics' counts add up to exactly the number of tokens kept. No token is lost or counted twice.
@@ -16,9 +17,11 @@
    and anchors that a new model of them all would keep, and its counts add up to those tokens.
 8. An addition never moves a token that stays in the model to another topic, unless it anchors that
    token's word.
-9. The same additions and sweeps, in the same order, end in the same model, wherever I save and
-   restore on the way.
+9. The same additions, merges and sweeps, in the same order, end in the same model, wherever I save
+   and restore on the way.
 10. An addition that's refused, or that's empty, leaves the model exactly as it was.
+11. A merge loses no token and adds none, and moves none that wasn't in the first topic.
+12. A merge that's refused leaves the model exactly as it was.
 
 ## Other rules
 - A document with no kept token keeps its number, and no search returns it.
@@ -29,7 +32,7 @@
 - In a topic's coherence, two words that never share a document count as -1, however rare they are.
 - A topic only lists words that it has a token of. Ties go to the word with more tokens there, and
   then to the one that appeared first in the whole collection, whenever it came to be kept.
-- A blend is the tokens' topics as of the last sweep, with no prior added. Placing gives the shares
+- A blend is the topics that the tokens are in now, with no prior added. Placing gives the shares
   that fit best instead, which favor the likeliest topics. So placing one of the model's own
   documents can give a noticeably different blend.
 - Placing uses no random numbers and ignores the tokens' order. It puts an anchored word wholly in
@@ -37,7 +40,8 @@
 - Placing never gives a topic that has none of the document's words more than one that has some.
 - Placing stops after 1,000 rounds, even if topics that are nearly alike haven't settled by then.
 - A run can only pause between two sweeps.
-- A run that an earlier release saved can be restored, and goes on as it would have there.
+- A run that an earlier release saved can be restored, and goes on as it would have there. It
+  refuses even an empty addition.
 - A model's count of sweeps stops at 2^56, which takes forged bytes, and it goes on training.
 - Giving the same anchor twice is allowed, in one batch or in two.
 - An addition of no documents returns the number that the next document will get.
@@ -45,3 +49,6 @@
 - The known words that a newly kept token goes by are those that are anchored, even by the same
   batch, and those that are kept both before and after the addition. The documents of one batch
   don't learn from each other until they're trained.
+- Merging a topic into itself is accepted even if it has anchors.
+- A refused merge gives one reason: the first number if it's no topic, then the second, and then the
+  first topic's anchored word that appeared first in the collection. A negative number is no topic.
