@@ -62,6 +62,19 @@ SavedByEarlierRelease is Shown {
   }
 }
 
+// Why a merge is refused. `anchored` has one of the anchors that hold a word in the first topic.
+pub type BadMerge = no_such_topic(Int) | anchored(Anchor)
+
+BadMerge is Shown {
+  fn text(self) -> Text {
+    match self {
+      :no_such_topic(number) => "can't merge with topic {number}: there's no such topic"
+      :anchored(anchor) =>
+        "can't merge topic {anchor.topic} into another: \"{anchor.word}\" is anchored to it"
+    }
+  }
+}
+
 pub type Model {
   vocabulary: Vocabulary,
   tally: Tally,
@@ -275,6 +288,24 @@ fn Model.anchors(self) -> List<Anchor> {
   }
 
   @vocabulary.words.filter_map(word => @anchor_of(word).map(topic => Anchor { word, topic }))
+}
+
+// Moves every token of topic `from` to topic `into`. Every topic keeps its number, and `from` is
+// left empty until training or an addition fills it again. An anchored word never leaves its topic,
+// so a topic that has one can't be merged into another. A merge that's refused changes nothing.
+//
+// The numbers are Ints so that a negative one is refused too, where a Size would panic.
+pub fn Model.merge(edit self, from: Int, into: Int) fails BadMerge {
+  for number in [from, into] {
+    if not (0 <= number < @topic_count()) { fail :no_such_topic(number) }
+  }
+
+  if from == into { return }
+  if @anchors().first_where(anchor => anchor.topic == from) is some(anchor) {
+    fail :anchored(anchor)
+  }
+
+  @tally.merge(from, into)
 }
 
 // Draws a new topic for every token that isn't anchored, `sweeps` times over. A few hundred sweeps

@@ -601,6 +601,27 @@ test "a run that an earlier release saved refuses every addition, however often 
   expect "{SavedByEarlierRelease {}}".contains("an earlier release saved it")
 }
 
+test "a run that an earlier release saved can be merged, and still refuses additions" {
+  fresh =
+    Model.new(samples.documents("a b | c d"), Options { topic_count: 2 }, random.new(each(1..=5)))
+  var model = Model.restore(SavedRun { snapshot: fresh.snapshot(), collection: none }.encode())
+  model.merge(0, 1)
+  for _ in 0..2 {
+    expect model.counts() == [0, 4]
+    expect model.add([["a"]]) fails SavedByEarlierRelease {}
+    model = Model.restore(model.save())
+  }
+}
+
+test "a run that the first release saved can be merged, and its anchor holds" {
+  var model = Model.restore(from_hex(after_300_sweeps))
+  expect model.merge(2, 0) fails :anchored(Anchor { word: "b", topic: 2 })
+  expect model.save() == from_hex(after_300_sweeps)
+  model.merge(0, 2)
+  model.merge(1, 2)
+  expect model.counts() == [0, 0, 9]
+}
+
 test "bytes that were changed, cut short or added to are refused" {
   saved = a_and_b("a b c | c a").save()
   expect Model.restore(saved + [0]) fails :damaged

@@ -163,6 +163,15 @@ pub fn Tally.reassign(edit self, at: Size, topic: Size) {
   move_one(edit @by_document[token.document], token.topic, topic)
 }
 
+// Moves every token of one topic to another.
+pub fn Tally.merge(edit self, from: Size, into: Size) {
+  require into < @by_topic.size, not @anchors.has(from)
+
+  for at in 0..@tokens.size {
+    if @tokens[at].topic == from { @reassign(at, into) }
+  }
+}
+
 fn move_one(edit counts: List<Size>, from: Size, to: Size) {
   counts[from] -= 1
   counts[to] += 1

@@ -1,0 +1,113 @@
+// Merges topics, as a user would.
+
+import random
+import topics { Anchor, BadMerge, Match, Model, Options }
+import /lda/samples
+
+const two_topics = Options { topic_count: 2 }
+const three_topics = Options { topic_count: 3 }
+
+// A test that calls this runs with several seeds.
+fn model_of(text: Str, options: Options) -> Model {
+  Model.new(samples.documents(text), options, random.new(each(1..=5)))
+}
+
+test "a merge empties the first topic, and every call goes by the new counts" {
+  var model = model_of("a b | c d | a c", two_topics)
+  model.train(5)
+  model.merge(1, 0)
+  expect model.topic_count() == 2 and model.sweeps == 5
+  expect model.counts() == [6, 0] and model.counts_of_word("a") == [2, 0]
+  for document in 0..3 { expect model.blend(document)?.shares == [1.0, 0.0] }
+
+  emptied = model.topics()[1]
+  expect emptied.words == [] and emptied.is_incoherent
+  expect model.similar_to(0)
+    == [Match { document: 1, distance: 0.0 }, Match { document: 2, distance: 0.0 }]
+}
+
+// The counts overall, for each of the words a to e, and for each document.
+fn all_counts(model: Model) -> List<List<Size>> {
+  var rows: List<List<Size>> = [copy model.counts()]
+  for word in samples.tokens("a b c d e") {
+    rows.push(model.counts_of_word(word) else panic("the word is kept"))
+  }
+
+  for document in 0..model.document_count() { rows.push(model.counts_of_document(document)) }
+  rows
+}
+
+test "the second topic's counts become the sum of the two, and merging again changes nothing" {
+  var model = model_of("a b c a | b c d | d e a", three_topics)
+  before = all_counts(model)
+  model.merge(0, 2)
+  for at, counts in all_counts(model) {
+    expect counts == [0, before[at][1], before[at][0] + before[at][2]]
+  }
+
+  expect model.token_count() == 10
+  saved = model.save()
+  model.merge(0, 2)
+  expect model.save() == saved
+}
+
+test "merging a topic into itself changes nothing" {
+  var model = model_of("a b | c d", two_topics)
+  saved = model.save()
+  model.merge(1, 1)
+  expect model.save() == saved
+}
+
+test "a number that's no topic is refused, and changes nothing" {
+  var model = model_of("a b | c d", two_topics)
+  saved = model.save()
+  bad = each(2, -1, Int.min_value(), Int.max_value())
+  for (from, into) in [(bad, 0), (0, bad), (bad, bad), (bad, 7)] {
+    expect model.merge(from, into) fails BadMerge.no_such_topic(number) and number == bad
+    expect model.save() == saved
+  }
+
+  expect "{BadMerge.no_such_topic(2)}" == "can't merge with topic 2: there's no such topic"
+}
+
+test "a merged run that's saved and restored ends as one that wasn't" {
+  var whole = model_of("a b c a | b c d | d e a", three_topics)
+  var paused = copy whole
+  whole.train(5)
+  whole.merge(2, 1)
+  whole.train(20)
+
+  paused.train(5)
+  paused.merge(2, 1)
+  paused = Model.restore(paused.save())
+  paused.train(20)
+  expect paused.save() == whole.save()
+}
+
+test "a merged model takes an addition" {
+  var model = model_of("a b | a c", Options { ..two_topics, min_documents: 2 })
+  model.merge(0, 1)
+  expect model.add([["b"]]) == 2
+  expect model.token_count() == 4 and model.counts_of_word("a") == [0, 2]
+}
+
+test "a topic with an anchor isn't merged into another, but can take one in" {
+  anchors = [Anchor { word: "c", topic: 1 }, Anchor { word: "b", topic: 1 }]
+  is_added_later = each(false, true)
+  var model = model_of(
+    "a b | c d",
+    if is_added_later { two_topics } else { Options { ..two_topics, anchors } },
+  )
+  if is_added_later { _ = model.add(anchors: anchors) }
+
+  saved = model.save()
+  expect model.merge(1, 0) fails BadMerge.anchored(Anchor { word: "b", topic: 1 })
+  expect model.merge(1, 2) fails BadMerge.no_such_topic(2)
+  model.merge(1, 1)
+  expect model.save() == saved
+
+  model.merge(0, 1)
+  expect model.counts() == [0, 4] and model.anchor_of("b") == 1
+  expect "{BadMerge.anchored(anchors[0])}"
+    == `can't merge topic 1 into another: "c" is anchored to it`
+}
