@@ -1,4 +1,5 @@
-// Runs generated batches and sweeps, and compares each addition with a new model of everything.
+// Runs generated batches, merges and sweeps, and compares each addition with a new model of
+// everything.
 
 import /topics { Anchor, BadAnchor, Model, Options }
 
@@ -10,7 +11,7 @@ type Documents = List<Document> where it.size <= 4
 
 // Topic 3 doesn't exist, and w0 is a stop word.
 type Anchors = List<(Word, Few)> where it.size <= 2
-type Step = documents(Documents) | batch(Documents, Anchors) | train(Few)
+type Step = documents(Documents) | batch(Documents, Anchors) | train(Few) | merge(Few, Few)
 
 fn options_of(min_documents: Size, quarters: Size) -> Options {
   max_document_share = F64(quarters + 1) / 4.0
@@ -33,13 +34,17 @@ fn batch_of(step: Step) -> (List<List<Text>>, List<Anchor>) {
     :documents(words) => (spelled(words), [])
     :batch(words, anchors) =>
       (spelled(words), anchors.map(((word, topic)) => Anchor { word: "w{word}", topic }))
-    :train(_) => ([], [])
+    :train(_) | :merge(_, _) => ([], [])
   }
 }
 
-// Returns why the step was refused, if it was.
+// Returns why the step's batch was refused, if it was.
 fn refusal_of(edit model: Model, step: Step) -> BadAnchor? {
   if step is :train(sweeps) { model.train(sweeps) }
+  if step is :merge(from, into) {
+    model.merge(from, into) catch _ {}
+  }
+
   (documents, anchors) = batch_of(step)
   count = model.document_count()
   first = model.add(documents, anchors) catch BadAnchor(reason) { return reason }
@@ -98,7 +103,7 @@ test "an addition only moves the tokens of words that it anchors" (
   var model = Model.new(spelled(first), options_of(min_documents, quarters), random.new(1))
   for step in steps {
     before = copy model
-    if refusal_of(edit model, step) is not none or step is :train(_) { continue }
+    if refusal_of(edit model, step) is not none or step is :train(_) | :merge(_, _) { continue }
     expect model.sweeps == before.sweeps
     for word in before.saved_run().snapshot.words.filter(word => model.has_word(word)) {
       moved_to = batch_of(step).1.first_where(anchor => anchor.word == word)?.topic
@@ -108,7 +113,7 @@ test "an addition only moves the tokens of words that it anchors" (
   }
 }
 
-test "the same additions and sweeps end alike, wherever the run is saved and restored" (
+test "the same additions, merges and sweeps end alike, wherever the run is saved and restored" (
   first: Documents,
   steps: List<(Step, Bool)>,
   min_documents: Few,
@@ -122,4 +127,36 @@ test "the same additions and sweeps end alike, wherever the run is saved and res
   }
 
   expect paused.save() == whole.save() and paused.topics() == whole.topics()
+}
+
+test "a merge changes nothing but the first topic's tokens, and is only refused for a reason" (
+  first: Documents,
+  steps: List<Step>,
+  min_documents: Few,
+  quarters: Few,
+) {
+  var model = Model.new(spelled(first), options_of(min_documents, quarters), random.new(1))
+  var anchors = List<Anchor>()
+  for step in steps {
+    if refusal_of(edit model, step) is none { anchors += batch_of(step).1 }
+  }
+
+  for from in -1..=3 {
+    for into in -1..=3 {
+      var merged = copy model, expected = model.saved_run()
+      is_anchored = anchors.any(anchor => anchor.topic == from)
+      if 0 <= from < 3 and 0 <= into < 3 and (from == into or not is_anchored) {
+        merged.merge(from, into)
+        for edit token in expected.snapshot.tokens {
+          if token.topic == from { token.topic = into }
+        }
+      } else {
+        expect merged.merge(from, into) fails _
+      }
+
+      // Restoring counts the tokens afresh.
+      expect merged.save() == expected.encode()
+      expect merged.topics() == Model.restore(expected.encode()).topics()
+    }
+  }
 }

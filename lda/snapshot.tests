@@ -18,6 +18,11 @@ fn expect_usable(take model: Model) {
 
   found = model.place(["a", "b"]).map(blend => model.search(blend, filled.size).size)
   expect found == if model.has_word("a") or model.has_word("b") { filled.size } else { none }
+
+  for from in 1..model.topic_count() {
+    model.merge(from, 0) catch :anchored(_) { continue }
+    expect model.counts()[from] == 0
+  }
 }
 
 type Id = Size where it < 3

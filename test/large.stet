@@ -46,6 +46,22 @@ fn check_addition(edit model: Model, edit resumed: Model, edit rng: random.Rng) 
   check(resumed.save() == model.save(), "a restored run takes an addition alike")
 }
 
+// Merges a topic into the one that has the anchor.
+fn check_merge(edit model: Model) {
+  before = copy model
+  var start = Clock.monotonic()
+  model.merge(3, 7)
+  report("merge", edit start)
+
+  for document in 0..model.document_count() {
+    var expected = copy before.counts_of_document(document)
+    expected[7] += replace(edit expected[3], 0)
+    check(model.counts_of_document(document) == expected, "a merge sums the two topics' counts")
+  }
+
+  check(Model.restore(model.save()).counts() == model.counts(), "a merged run is restored alike")
+}
+
 fn main() {
   var rng = random.new(1)
   documents = List.filled_by(document_count, _ => make_document(edit rng))
@@ -80,4 +96,5 @@ fn main() {
   check(counts[7] == counts.sum(), "an anchored word stays in its topic")
 
   check_addition(edit model, edit resumed, edit rng)
+  check_merge(edit model)
 }

@@ -111,3 +111,38 @@ test "a topic with an anchor isn't merged into another, but can take one in" {
   expect "{BadMerge.anchored(anchors[0])}"
     == `can't merge topic 1 into another: "c" is anchored to it`
 }
+
+fn main_topic(model: Model, document: Size) -> Size {
+  model.counts_of_document(document).find_max_by(count => count) else panic("there are topics")
+}
+
+test "two themes that are merged are one to a topic's words, its coherence, placing and a search" {
+  var model = Model.new(samples.themed_documents(), three_topics, random.new(1))
+  model.train(100)
+  (sea, sky) = (main_topic(model, 0), main_topic(model, 1))
+  expect not model.topics()[sky].is_incoherent
+  model.merge(sea, sky)
+
+  // The sea's words never share a document with the sky's.
+  merged = model.topics(word_limit: 100)[sky]
+  expect merged.token_count == 400 and merged.words.size == 24 and merged.is_incoherent
+
+  blend = model.place(samples.tokens("sea1 sea2")) else panic("the model has these words")
+  expect blend.shares[sky] > 0.99
+  for matches in [model.search(blend, limit: 20), model.similar_to(0, limit: 19)] {
+    expect matches.all(found => found.document % 3 != 2 and found.distance < 0.01)
+  }
+}
+
+test "training or an addition may fill an emptied topic again" {
+  var model = Model.new(samples.themed_documents(), two_topics, random.new(1))
+  model.merge(0, 1)
+  expect model.counts() == [0, 600]
+  match each(0..3) {
+    0 => model.train(100)
+    1 => _ = model.add([List.filled(20, "new")])
+    else => _ = model.add(anchors: [Anchor { word: "sea0", topic: 0 }])
+  }
+
+  expect model.counts()[0] > 0
+}
