@@ -61,7 +61,7 @@ proof fn sweeps_add_up(model: Model, first: Int, second: Int) {
   }
 }
 
-pub type Change = train(Size) | add(List<List<Text>>, List<Anchor>)
+pub type Change = train(Size) | add(List<List<Text>>, List<Anchor>) | merge(Int, Int)
 
 // Returns the model after a change, which it may have refused.
 fn changed(model: Model, change: Change) -> Model {
@@ -69,13 +69,14 @@ fn changed(model: Model, change: Change) -> Model {
   match change {
     :train(sweeps) => next.train(sweeps)
     :add(documents, anchors) => _ = next.add(documents, anchors) catch _ { return next }
+    :merge(from, into) => next.merge(from, into) catch _ {}
   }
 
   next
 }
 
-// The same additions and sweeps end in the same model, wherever it's saved and restored on the way.
-// A step that's none saves and restores `paused` alone.
+// The same additions, merges and sweeps end in the same model, wherever it's saved and restored on
+// the way. A step that's none saves and restores `paused` alone.
 pub fn grow_with_pauses(edit paused: Model, edit whole: Model, steps: [Change?], max_counts: Size)
     fails RestoreError {
   claim if identical(old paused, old whole) { identical(paused, whole) }
@@ -105,6 +106,7 @@ pub fn grow_in_batches(edit input: Input, take rng: random.Rng, changes: [Change
         input.documents.extend(documents)
         input.options.anchors.extend(anchors)
       }
+      :merge(from, into) => model.merge(from, into) catch _ {}
     }
   }
 

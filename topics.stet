@@ -19,7 +19,9 @@ import ./lda/sampler { Priors }
 import ./lda/search
 import ./lda/snapshot as snapshots { SavedRun, Snapshot }
 import ./lda/start
-import ./lda/tally { Tally, same_corpus_has_same_words, tokens_decide_counts, topics_of }
+import ./lda/tally {
+  Tally, are_merged, same_corpus_has_same_words, tokens_decide_counts, topics_of,
+}
 import ./lda/vocabulary { Vocabulary, is_kept, words_decide_ids }
 
 pub type Anchor = settings.Anchor
@@ -296,6 +298,42 @@ fn Model.anchors(self) -> List<Anchor> {
 //
 // The numbers are Ints so that a negative one is refused too, where a Size would panic.
 pub fn Model.merge(edit self, from: Int, into: Int) fails BadMerge {
+  // It's only refused for a topic that doesn't exist, or to keep an anchored word in its topic.
+  claim succeeds
+    == (0 <= from < @topic_count()
+      and 0 <= into < @topic_count()
+      and (from == into or every word in @vocabulary.words { @anchor_of(word) != from }))
+  claim if fails or from == into { identical(self, old self) }
+
+  // It changes nothing but the tokens' topics, so it uses no random numbers and counts no sweep.
+  claim identical(self, Model { ..old self, tally: @tally }) and @tally.has_same_corpus(old @tally)
+  claim every input: Input {
+    if (old self).is_of(input.documents, input.options) { @is_of(input.documents, input.options) }
+  }
+
+  // The first topic's tokens go to the second, and no other token moves.
+  claim every at, token in old @tally.tokens {
+    @tally.tokens[at].topic == if succeeds and token.topic == from { into } else { token.topic }
+  }
+
+  // So the counts are summed overall, for each word and for each document.
+  claim if succeeds and from != into {
+    are_merged((old self).counts(), @counts(), from, into)
+      and (every word in @vocabulary.words {
+        (old self).counts_of_word(word) is some(before)
+          and @counts_of_word(word) is some(after)
+          and are_merged(before, after, from, into)
+      })
+      and every document in 0..@document_count() {
+        are_merged(
+          (old self).counts_of_document(document),
+          @counts_of_document(document),
+          from,
+          into,
+        )
+      }
+  }
+
   for number in [from, into] {
     if not (0 <= number < @topic_count()) { fail :no_such_topic(number) }
   }
@@ -306,6 +344,7 @@ pub fn Model.merge(edit self, from: Int, into: Int) fails BadMerge {
   }
 
   @tally.merge(from, into)
+  proof same_corpus_has_same_words(@tally, old @tally)
 }
 
 // Draws a new topic for every token that isn't anchored, `sweeps` times over. A few hundred sweeps

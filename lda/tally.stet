@@ -165,10 +165,35 @@ pub fn Tally.reassign(edit self, at: Size, topic: Size) {
 
 // Moves every token of one topic to another.
 pub fn Tally.merge(edit self, from: Size, into: Size) {
-  require into < @by_topic.size, not @anchors.has(from)
+  require from < @by_topic.size, into < @by_topic.size, from != into, not @anchors.has(from)
+  claim @has_same_corpus(old self)
+  claim every at, token in old @tokens {
+    @tokens[at].topic == if token.topic == from { into } else { token.topic }
+  }
+
+  claim are_merged(old @by_topic, @by_topic, from, into)
+  claim every word, row in @by_word { are_merged((old @by_word)[word], row, from, into) }
+  claim every document, row in @by_document {
+    are_merged((old @by_document)[document], row, from, into)
+  }
 
   for at in 0..@tokens.size {
     if @tokens[at].topic == from { @reassign(at, into) }
+  }
+}
+
+// Whether one topic's count has been added to another's and is now 0, and the rest are as they
+// were.
+pub spec fn are_merged(before: [Size], after: [Size], from: Int, into: Int) -> Bool {
+  after.size == before.size and 0 <= from < before.size and every topic, count in after {
+    count
+      == if topic == from {
+        0
+      } else if topic == into {
+        before[into] + before[from]
+      } else {
+        before[topic]
+      }
   }
 }
 
