@@ -622,7 +622,9 @@ internal proof fn saved_run_decides_model(first: Model, second: Model) {
   require identical(first.saved_run(), second.saved_run())
   claim identical(first, second)
 
-  // The ids and the counts are all that it leaves out.
+  // It leaves out the ids, which follow from the words.
   words_decide_ids(first.vocabulary, second.vocabulary)
+
+  // The only other things that it leaves out are the counts, which follow from the tokens.
   tokens_decide_counts(first.tally, second.tally)
 }

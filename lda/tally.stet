@@ -182,19 +182,13 @@ pub fn Tally.merge(edit self, from: Size, into: Size) {
   }
 }
 
-// Whether one topic's count has been added to another's and is now 0, and the rest are as they
-// were.
+// Whether one topic's count has gone to another, and the rest are as they were.
 pub spec fn are_merged(before: [Size], after: [Size], from: Int, into: Int) -> Bool {
-  after.size == before.size and 0 <= from < before.size and every topic, count in after {
-    count
-      == if topic == from {
-        0
-      } else if topic == into {
-        before[into] + before[from]
-      } else {
-        before[topic]
-      }
-  }
+  after.size == before.size
+    and after.get(from) == 0
+    and 0 <= into < after.size
+    and after[into] == before[into] + before[from]
+    and every topic, count in after { topic == from or topic == into or count == before[topic] }
 }
 
 fn move_one(edit counts: List<Size>, from: Size, to: Size) {
