@@ -42,6 +42,7 @@ and lower-case your text first.
 | `Model.new(documents, options, rng)` | Makes an untrained model, which keeps the generator. It fails if an anchor's word is in no document, is a stop word or has two topics, or if its topic doesn't exist. |
 | `train(sweeps)` | Draws a new topic for every token, that many times. Call it again to go on. A few hundred sweeps are usually enough. |
 | `add(documents, anchors)` | Adds a batch, and gives the number of its first document. Either part may be left out. See below. |
+| `merge(from, into)` | Moves every token of one topic to another. It fails if either doesn't exist, or if the first has an anchor. See below. |
 | `topics(word_limit, min_coherence)` | Gives each topic's size, its distinctive words, its coherence and an `is_incoherent` flag. |
 | `blend(document)` | Gives each topic's share of a document, or none if it has no kept token. |
 | `place(tokens)` | Gives a new document's blend. It ignores unknown words, and gives none if they all are. |
@@ -107,6 +108,28 @@ but doesn't know its options or its dropped words. So every `add` fails with `Sa
 even after it's saved again. Make a new model of its documents if it has to grow. An earlier release
 can't restore a model that this one made.
 
+## Merging topics
+If training has split a theme over two topics, merge one into the other.
+
+```stet
+model.merge(from: 4, into: 2) catch reason { Console.print("{reason}") }
+```
+
+The first topic's tokens go to the second at once, so the second's counts become the sum of the two,
+overall, for each word and for each document. Words, coherence, blends, placing and searches then go
+by those counts. A blend that you got before the merge doesn't, so get it again before you search.
+- **Every topic keeps its number.** The first is left empty, and is flagged. **It's still an ordinary
+  topic, which later training or additions may fill again,** even with the theme that you merged. So
+  merge after you've trained.
+- **Anchored words never leave their topics,** so a topic that has an anchor can't be merged into
+  another. That fails with `BadMerge.anchored`. Merge the other topic into it instead. Two topics that
+  both have anchors can't be merged.
+- A number that isn't a topic's, even a negative one, fails with `BadMerge.no_such_topic`. A merge
+  that fails changes nothing, and nor does merging a topic into itself.
+
+A merge uses no random numbers, leaves the count of sweeps alone, and works on a run that an earlier
+release saved. It took about 5 ms for the 5,000 documents above.
+
 ## What's proved
 - A new model holds each document's kept words and no others. The topics' counts add up to exactly
   the number of those tokens. Each count, for a topic, a word or a document, is what a recount would
@@ -119,15 +142,22 @@ can't restore a model that this one made.
   them is only tested.
 - However a run's sweeps are split among calls, however often it's saved and restored, and whatever
   is placed on the way, it ends as the same model as a run that never paused.
-- However the documents and anchors are split into batches, and whatever training comes between, a
-  model keeps just the words, tokens and anchors that a new model of them all would, and its counts
-  add up to those tokens. A batch is refused just if that new model would be. Which anchor is blamed,
-  and why, is only tested.
+- However the documents and anchors are split into batches, and whatever training or merging comes
+  between, a model keeps just the words, tokens and anchors that a new model of them all would, and
+  its counts add up to those tokens. A batch is refused just if that new model would be. Which anchor
+  is blamed, and why, is only tested.
 - An addition moves no token that stays, unless it anchors that token's word. It numbers its
   documents next, and leaves the number of topics, the priors and the count of sweeps alone. One
   that's refused or empty changes nothing.
-- The same additions and sweeps, in the same order, end in the same model, wherever it's saved and
-  restored.
+- A merge moves the first topic's tokens to the second, and moves no other. It loses no token and
+  adds none. The two topics' counts are summed, overall, for each word and for each document. It
+  leaves the words, the anchors, the number of topics, the priors, the random numbers and the count
+  of sweeps alone.
+- A merge is refused just if a number isn't a topic's, or if it would take an anchored word out of its
+  topic. Which reason it gives is only tested. One that's refused, or is of a topic into itself,
+  changes nothing.
+- The same additions, merges and sweeps, in the same order, end in the same model, wherever it's saved
+  and restored.
 - Restoring what `save` returned gives the same model, and is only refused if it's over
   `max_counts`. That leaves out a generator whose state is all zeros, which no seed gives.
 - Whatever bytes a model is restored from, its counts match its tokens and its anchors hold.
@@ -155,8 +185,10 @@ rely on the claims of Stet's own libraries.
   documents that are equally far get the same distance.
 - Where tokens start, in a new model or an addition, and that after additions, tied words are in the
   order that they first appeared.
+- That words, coherence, blends, placing and searches go by a merge's counts, and that an emptied
+  topic can fill again.
 - Damaged bytes are refused. If forged bytes are accepted, the model can be added to, trained,
-  described, searched and saved.
+  merged, described, searched and saved.
 - A run that an earlier release saved goes on as it did there, and refuses additions. A model that's
   never added to trains as it did in the last release.
 
