@@ -135,17 +135,19 @@ release saved. It took about 5 ms for the 5,000 documents above.
   the number of those tokens. Each count, for a topic, a word or a document, is what a recount would
   give, and training adds and drops no token.
 - The words that are kept are just those that the options above say. `Model.new` fails for just the
-  anchors that are listed above. Which reason it gives is only tested.
+  anchors that are listed above.
 - A new model has just the anchors that you asked for, training keeps them, and an anchored word
   never has a token in another topic.
-- A new model has your `alpha` and `beta`, and every sweep is given those. What a sweep does with
-  them is only tested.
+- A new model has your `alpha` and `beta`, and every sweep is given those. How a sweep draws topics,
+  and so whether training finds any theme, is only tested.
 - However a run's sweeps are split among calls, however often it's saved and restored, and whatever
   is placed on the way, it ends as the same model as a run that never paused.
 - However the documents and anchors are split into batches, and whatever training or merging comes
   between, a model keeps just the words, tokens and anchors that a new model of them all would, and
-  its counts add up to those tokens. A batch is refused just if that new model would be. Which anchor
-  is blamed, and why, is only tested.
+  its counts add up to those tokens. That doesn't cover which topics the tokens are in: a model made
+  in batches can find worse themes than a new one.
+- A batch is refused just if a new model of everything would be, or if an earlier release saved the
+  run.
 - An addition moves no token that stays, unless it anchors that token's word. It numbers its
   documents next, and leaves the number of topics, the priors and the count of sweeps alone. One
   that's refused or empty changes nothing.
@@ -154,25 +156,28 @@ release saved. It took about 5 ms for the 5,000 documents above.
   leaves the words, the anchors, the number of topics, the priors, the random numbers and the count
   of sweeps alone.
 - A merge is refused just if a number isn't a topic's, or if it would take an anchored word out of its
-  topic. Which reason it gives is only tested. One that's refused, or is of a topic into itself,
-  changes nothing.
+  topic. One that's refused, or is of a topic into itself, changes nothing.
 - The same additions, merges and sweeps, in the same order, end in the same model, wherever it's saved
   and restored.
 - Restoring what `save` returned gives the same model, and is only refused if it's over
-  `max_counts`. That leaves out a generator whose state is all zeros, which no seed gives.
+  `max_counts`. This assumes that the generator's state isn't all zeros, which no seed gives.
 - Whatever bytes a model is restored from, its counts match its tokens and its anchors hold.
 - `search` and `similar_to` return the closest documents that have a blend, up to the limit and with
   none twice. The closest come first, ties stay in order, and `similar_to` leaves out its own
   document. That goes by what `blend` and `Blend.distance` return, and those two are only tested.
   Distances are rounded to ten decimal places, and a tie is two that are then equal.
-- `topics` never loops forever. It gives each topic's own count, and flags just those whose
-  coherence is missing or under `min_coherence`. The words and the coherence are only tested.
+- `topics` gives each topic's own count, and flags just those whose coherence is missing or under
+  `min_coherence`. The words and the coherence are only tested. It can't loop forever, because every
+  call checks its steps against a limit, and would panic there.
 
 Placing a document can't alter the model, since the compiler only lets `place` read it.
 
-The laws about pausing and batches are in [proved.stet](proved.stet). The proofs are about calls that
-end without a panic, and don't show that a call does. They're about one version of this package, and
-rely on the claims of Stet's own libraries.
+When an anchor or a merge is refused, the reason that's given is only tested.
+
+No proof rules out a panic: each rule holds for calls that end without one. The proofs are about one
+version of this package, so resuming a run that another version saved is only tested. They rely on
+the claims of Stet's own libraries. The laws about pausing and batches are in
+[proved.stet](proved.stet).
 
 ## What's only tested
 - Training draws what the textbook's sampler does, with your priors or the default ones. A long run
