@@ -46,3 +46,46 @@ These are already in README.md or NOTES.md, and happen as they say:
 - A blend from before a merge is accepted, and finds unrelated documents first, all at distance 1.
 - A topic that a merge emptied had 6,596 of 634,749 tokens again after 51 sweeps.
 - Two topics that both have anchors can't be merged, which is the open question in NOTES.md.
+
+## 2027-01-08, at a4c7285
+**No bug found.** This looked where the review above didn't, and adds three gaps to its four.
+
+### What was tried
+- Four earlier commits (8b0a7e6, a6a904d, 44576d8 and 778bd08), each built to save a run of a million
+  tokens. Today's code resumed each one to the same bytes and topics as its own commit did.
+- One run resumed in native, JavaScript and WebAssembly builds, and others in a development build and
+  under valgrind. The bytes were the same. So were 1,000 blends placed by tasks at the same time.
+- 3,000 manual pages at 50 topics. Of 2,999 that have a blend, 2,945 were among the first ten matches
+  for their own text. 349 more, when added, started a median of 0.11 from where `place` put them.
+- Shuffled text of very mixed lengths, where all 140 topics were flagged.
+- One-word searches for every word of known themes, before and after merges, and anchors that are in
+  from one document to all of them.
+- A million short documents, 1,000 topics, and 3,999 documents that each have a different number of
+  words. The slowest call other than training was `topics` on those last, at 15 s.
+- `stet release` on a fresh clone, which passed.
+
+### For the owner to decide, worst first
+1. **A nearly empty topic captures a one-word search, and training after a merge makes such a topic.**
+   With `rng = random.new(1)`, make 1,000 documents, where number d has 50 tokens
+   `"t{d % 10}w{rng.below(400)}"`. Make a model of 11 topics with `random.new(1)`, train it for 300
+   sweeps, merge 8 into 10, and train for 50 more. Each theme now has its own topic, and topic 8 has 13
+   stray tokens. `t0w129` is only in theme 0, with 9 tokens in topic 9 and 1 in topic 8. `place` gives
+   topic 8 99% of it, and 8 of its 10 matches are of other themes, at distance 0.93. In four seeds,
+   9 to 11 of the 4,000 words got mostly wrong matches, against none just after the merge, and 950 more
+   sweeps didn't help. A second word of the theme nearly always did. It can happen with no merge, if
+   there are topics to spare. On the manual pages, one sweep after a merge, `release` found `pwdx` and
+   `pslog` first, where it had found `apt_preferences` and `deb-triggers`. These are the shares that
+   fit best, as NOTES.md says, and README.md advises merging last. But it also advises training after
+   each addition, and doesn't warn of this.
+2. **An anchor that several themes share makes training find fewer of them.** Take 1,000 documents.
+   Number d has 100 tokens drawn evenly from the 100 words of theme `d % 10`, and five of the themes'
+   documents also end in `sport`. With 10 topics and 300 sweeps, all ten themes got a topic of their
+   own in 9 of 12 seeds. With `sport` anchored by `Model.new`, that was 2 of 12, and 4 of 12 after 3,000
+   sweeps. An anchor that was in one theme, or in all ten, did little or no harm. An owner could want
+   an anchor to gather those themes, but README.md doesn't say to choose a word of just one.
+3. **A topic count from outside can end the program, though it was checked as README.md says.**
+   `TopicCount.of(1_000_000_000_000)` accepts it, and `Model.new` then runs out of memory, even with no
+   documents. Only `restore` has a limit.
+
+README.md's "an earlier release" means one from before additions. The one at 778bd08 saves the same
+bytes as today's, and does restore a model that today's made.
