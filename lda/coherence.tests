@@ -50,17 +50,31 @@ fn Collection.score(self, first: Str, second: Str) -> F64 {
   (both / by_chance).ln() / -both.ln()
 }
 
-fn Collection.coherence(self, words: [TopicWord]) -> F64 {
+// The same, where P(both by chance) is P(first) * P(second).
+fn textbook_score(documents: [Set<Text>], first: Str, second: Str) -> F64 {
+  size = F64(documents.size)
+  both = F64(documents.count(document => document.has(first) and document.has(second))) / size
+  if both == 0.0 { return -1.0 }
+  a = F64(documents.count(document => document.has(first))) / size
+  b = F64(documents.count(document => document.has(second))) / size
+  (both / (a * b)).ln() / -both.ln()
+}
+
+fn mean_score(words: [TopicWord], score: fn(Str, Str) -> F64) -> F64 {
   var total = 0.0, total_weight = 0.0
   for first in words {
     for second in words {
       if first.word >= second.word { continue }
-      total += F64(first.count * second.count) * @score(first.word, second.word)
+      total += F64(first.count * second.count) * score(first.word, second.word)
       total_weight += F64(first.count * second.count)
     }
   }
 
   total / total_weight
+}
+
+fn Collection.coherence(self, words: [TopicWord]) -> F64 {
+  mean_score(words, (first, second) => @score(first, second))
 }
 
 // Makes documents of very different lengths, some of them empty, from 40 words of very different
@@ -97,5 +111,20 @@ test "fitting the baseline for far longer would barely move a score" {
   for topic in topics_of(documents, rng) {
     expect topic.coherence is some(score)
       and (score - collection.coherence(topic.words)).abs() < 1e-4
+  }
+}
+
+test "where documents have equally many different words, the score is the textbook's" {
+  var rng = random.new(each(0..4))
+  var words = List.filled_by(60, word => "w{word}")
+  documents = List.filled_by(30, document => {
+    rng.shuffle(edit words[..if document % 2 == 0 { 20 } else { 60 }])
+    words[..12] + List.filled(document % 7, words[0])
+  })
+
+  sets = documents.map(tokens => Set.of(tokens))
+  for topic in topics_of(documents, rng) {
+    expected = mean_score(topic.words, (first, second) => textbook_score(sets, first, second))
+    expect topic.coherence is some(score) and (score - expected).abs() < 1e-9
   }
 }
