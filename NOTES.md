@@ -30,6 +30,8 @@
   ten decimal places, and tie if they're then equal.
 - A search fills its limit, even with documents that have no topic in common with the blend.
 - In a topic's coherence, two words that never share a document count as -1, however rare they are.
+- Allowing for documents' lengths never raises a pair's score above the usual normalized pointwise
+  mutual information. It's just that where documents have equally many different kept words.
 - A topic only lists words that it has a token of. Ties go to the word with more tokens there, and
   then to the one that appeared first in the whole collection, whenever it came to be kept.
 - A blend is the topics that the tokens are in now, with no prior added. Placing gives the shares

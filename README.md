@@ -66,8 +66,13 @@ An anchor usually draws its theme to its topic, and two or three for a topic mak
 
 A topic's coherence says how often its ten leading words share a document, from -1 (never) through
 0 (as by chance) to 1. It's flagged if that's under `min_coherence`, which is 0.05 by default, or if
-it has fewer than two words. Take the flag as advice. A real theme can score low if it's broad or
-its documents are short. Noise can pass if there are many topics for few documents.
+it has fewer than two words. Chance allows for the lengths of the documents that the words are in,
+since any two words may meet in a long one.
+
+Take the flag as advice. A real theme can score low if it's broad or its documents are short. **A
+theme may still be flagged if its documents' lengths explain its words' meetings,** as when it has
+all the long documents to itself. Noise can pass if its words are rare, or if there are many topics
+for few documents.
 
 5,000 documents of 200 tokens, with 50 topics, took 18 s for 200 sweeps on one core, and a search of
 them took about 1 ms. A model holds 24 bytes for each kept token, and 8 for each topic of each kept
@@ -185,7 +190,8 @@ the claims of Stet's own libraries. The laws about pausing and batches are in
 - Placing agrees with a plain version, and on a model of two topics, no other blend fits better. A
   topic with none of a document's words never gets more of it than a topic with some.
 - Coherence agrees with a plain version on a topic's ten leading words, and the distinctive words
-  come in order of their scores.
+  come in order of their scores. Long documents of other words don't get a sound topic flagged, and
+  shuffled text is flagged.
 - Blends and distances, including that every document with a kept token has a blend, and that
   documents that are equally far get the same distance.
 - Where tokens start, in a new model or an addition, and that after additions, tied words are in the

@@ -4,7 +4,11 @@
 // Each word and each document has a weight, and the word is in the document with a chance of
 // 1 - exp(-product of their weights). The weights are fitted so that each word is in as many
 // documents as it really is, and each document has as many different words as it really has.
+//
+// Of a pair, only one word is scattered at a time, and the other stays where it really is. If both
+// were, a theme of short documents would be expected to meet in long ones that never mention it.
 
+import bitset { BitSet }
 import math
 import ./tally { Tally }
 
@@ -21,11 +25,16 @@ const rounds = 5
 // Words that are in the same number of documents, or documents that have the same number of words.
 data Group { count: F64, members: F64, weight: F64 }
 
-// The documents that aren't empty.
-pub type Baseline { documents: List<Group>, pub readonly document_count: Size }
+pub type Baseline {
+  // How many different words each document has.
+  lengths: List<Size>,
+  // The documents that aren't empty, the shortest first.
+  documents: List<Group>,
+  pub readonly document_count: Size,
+}
 
-// A word's chance of being in a document of each group.
-pub type Scatter { chances: List<F64> }
+// For each group of documents, how many of them have a word, and the chance that one would.
+pub type Scatter { found: List<F64>, chances: List<F64> }
 
 pub fn Baseline.of(tally: Tally) -> Baseline {
   var tokens_in = List.filled(tally.by_document.size, List<Size>())
@@ -44,25 +53,30 @@ pub fn Baseline.of(tally: Tally) -> Baseline {
     for edit group in documents { group.weight = fitted_weight(group.count, words) }
   }
 
-  Baseline { documents, document_count: lengths.count(length => length > 0) }
+  Baseline { document_count: lengths.count(length => length > 0), lengths, documents }
 }
 
-// Scatters a word that's in `frequency` documents.
-pub fn Baseline.scatter(self, frequency: Size) -> Scatter {
-  require frequency <= @document_count
+// Scatters a word that's in these documents.
+pub fn Baseline.scatter(self, documents: BitSet) -> Scatter {
+  require documents.count() <= @document_count
 
-  weight = fitted_weight(F64(frequency), @documents)
-  Scatter { chances: @documents.map(group => group.chance(weight)) }
+  var found = List.filled(@documents.size, 0.0)
+  for document in documents.iter() {
+    found[@documents.partition_point(group => group.count < F64(@lengths[document]))] += 1.0
+  }
+
+  weight = fitted_weight(F64(documents.count()), @documents)
+  Scatter { found, chances: @documents.map(group => group.chance(weight)) }
 }
 
 // The number of documents that would be expected to have both words.
 pub fn Baseline.meetings(self, first: Scatter, second: Scatter) -> F64 {
-  var total = 0.0
-  for at, group in @documents {
-    total += group.members * first.chances[at] * second.chances[at]
-  }
+  by_length = (math.dot(first.found, second.chances) + math.dot(second.found, first.chances)) / 2.0
 
-  total
+  // Lengths may explain meetings, but never make them count for more. Otherwise a few long
+  // documents would give nearly a full score to any two words that met in short ones.
+  ignoring_length = math.sum(first.found) * math.sum(second.found) / F64(@document_count)
+  max(by_length, ignoring_length)
 }
 
 fn grouped(counts: [Size]) -> List<Group> {

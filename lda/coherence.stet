@@ -47,7 +47,7 @@ fn WordIndex.of(tally: Tally, words: [Size]) -> WordIndex {
   baseline = Baseline.of(tally)
   var by_word = Map<Size, Occurrences>()
   for word, documents in documents_of {
-    by_word[word] = Occurrences { documents, scatter: baseline.scatter(documents.count()) }
+    by_word[word] = Occurrences { documents, scatter: baseline.scatter(documents) }
   }
 
   WordIndex { by_word, baseline }
@@ -65,6 +65,6 @@ fn WordIndex.association(self, word: Size, other: Size) -> F64 {
 
   information = (F64(meetings) / @baseline.meetings(first.scatter, second.scatter)).ln()
 
-  // The fit's tolerance can take this just over 1.
+  // Rounding can take this just over 1.
   min(information / (F64(@baseline.document_count) / F64(meetings)).ln(), 1.0)
 }

@@ -40,14 +40,21 @@ fn Collection.weight_of(self, word: Str) -> F64 {
   plain_weight(@documents.count(document => document.has(word)), @weights)
 }
 
-// Normalized pointwise mutual information: log(P(both) / P(both by chance)) / -log(P(both)).
+// Normalized pointwise mutual information: log(P(both) / P(both by chance)) / -log(P(both)). Chance
+// takes each word in turn, and scatters it over the documents that the other is in.
 fn Collection.score(self, first: Str, second: Str) -> F64 {
   size = F64(@documents.size)
   both = F64(@documents.count(document => document.has(first) and document.has(second))) / size
   if both == 0.0 { return -1.0 }
   (a, b) = (@weight_of(first), @weight_of(second))
-  by_chance = @weights.sum(weight => plain_chance(a, weight) * plain_chance(b, weight)) / size
-  (both / by_chance).ln() / -both.ln()
+  var by_chance = 0.0
+  for at, document in @documents {
+    if document.has(first) { by_chance += plain_chance(b, @weights[at]) / size / 2.0 }
+    if document.has(second) { by_chance += plain_chance(a, @weights[at]) / size / 2.0 }
+  }
+
+  // It's never more than the textbook's score, which ignores lengths.
+  min((both / by_chance).ln() / -both.ln(), textbook_score(@documents, first, second))
 }
 
 // The same, where P(both by chance) is P(first) * P(second).
