@@ -1,0 +1,38 @@
+// Places words that a nearly empty topic has, as a user would.
+
+import random
+import topics { Anchor, Blend, Model, Options }
+import /lda/samples
+
+// Topic 1 has bread twice, rye once, and one of the ten tokens of cup.
+fn goal_and_bread(goals: Size) -> Model {
+  anchors = [Anchor { word: "goal", topic: 0 }, Anchor { word: "bread", topic: 1 }]
+  documents = samples.documents("goal ".repeat(goals) + "| bread")
+  var model = Model.new(documents, Options { topic_count: 2, anchors }, random.new(each(1..=5)))
+  _ = model.add(samples.documents("goal" + " cup".repeat(9) + " | bread cup rye"))
+  expect model.counts() == [goals + 10, 4] and model.counts_of_word("cup") == [9, 1]
+  model
+}
+
+fn placed(model: Model, word: Str) -> Blend {
+  model.place([word]) else panic("the model has the word")
+}
+
+test "a nearly empty topic doesn't capture a search, but keeps the words that only it has" {
+  model = goal_and_bread(1000)
+  cup = placed(model, "cup")
+  expect cup.shares[0] > 0.95
+  expect model.search(cup, limit: 2).map(found => found.document) == [0, 2]
+  expect placed(model, "rye").shares[1] > 0.99 and placed(model, "bread").shares == [0.0, 1.0]
+}
+
+test "a topic is only nearly empty if it has under a tenth of the average" {
+  expect placed(goal_and_bread(67), "cup").shares[0] > 0.95
+  expect placed(goal_and_bread(66), "cup").shares[1].to_fixed(2) == "0.92"
+}
+
+test "a nearly empty topic doesn't capture the documents that are added" {
+  var model = goal_and_bread(1000)
+  _ = model.add(List.filled(100, ["cup"]))
+  expect model.counts_of_word("cup") is some(counts) and counts[0] > 100
+}
