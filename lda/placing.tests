@@ -3,6 +3,12 @@
 import random
 import /topics { Anchor, Model, Options }
 import ./samples
+import ./snapshot { SavedRun, Snapshot }
+import ./tally { Token }
+
+fn is_under_a_tenth(model: Model, topic: Size) -> Bool {
+  10 * model.counts()[topic] * model.topic_count() < model.token_count()
+}
 
 // How likely each topic is to produce each token whose word the model has.
 fn plain_likelihoods(model: Model, word_count: Size, beta: F64, tokens: [Text]) -> List<List<F64>> {
@@ -13,6 +19,7 @@ fn plain_likelihoods(model: Model, word_count: Size, beta: F64, tokens: [Text]) 
     counts = model.counts_of_word(word) else continue
     rows.push(List.filled_by(counts.size, topic => match model.anchor_of(word) {
       some(anchor) => if topic == anchor { 1.0 } else { 0.0 }
+      none if is_under_a_tenth(model, topic) => (F64(counts[topic]) + beta) / largest
       none => F64(counts[topic]) / sizes[topic] + beta / largest
     }))
   }
@@ -40,11 +47,20 @@ fn plain_shares(likelihoods: [List<F64>], topic_count: Size, alpha: F64) -> List
 fn expect_plain_place(documents: [List<Text>], options: Options, seed: u8, tokens: [Text]) {
   model = Model.new(documents, options, random.new(seed))
   word_count = Set.of(documents.flat_map(words => words)).size
-  likelihoods = plain_likelihoods(model, word_count, options.beta, tokens)
+  expect_plain_shares(
+    model,
+    word_count,
+    Priors { alpha: options.alpha, beta: options.beta },
+    tokens,
+  )
+}
+
+fn expect_plain_shares(model: Model, word_count: Size, priors: Priors, tokens: [Text]) {
+  likelihoods = plain_likelihoods(model, word_count, priors.beta, tokens)
   placed = model.place(tokens) else panic("the model has one of the words")
 
   // Each round that's skipped would have moved less than a billionth.
-  for topic, share in plain_shares(likelihoods, options.topic_count, options.alpha) {
+  for topic, share in plain_shares(likelihoods, model.topic_count(), priors.alpha) {
     expect (placed.shares[topic] - share).abs() < 1e-6
   }
 }
@@ -87,6 +103,58 @@ test "a topic with none of a document's words never gets more of it than a topic
   }
 
   expect unrelated.all(share => related.all(other => share <= other))
+}
+
+// For each topic, its tokens of the word a, and a number whose cube is its tokens of b.
+type Few = Size where it <= 10
+type Sizes = List<(Few, Few)> where 2 <= it.size <= 6
+
+// Training would seldom leave topics of such different sizes.
+fn lopsided(sizes: Sizes, priors: Priors) -> Model {
+  var tokens = List<Token>()
+  for topic, (of_a, of_b) in sizes {
+    tokens.grow_by(of_a, Token { document: 0, word: 0, topic })
+    tokens.grow_by(of_b.pow(3), Token { document: 0, word: 1, topic })
+  }
+
+  snapshot = Snapshot {
+    topic_count: sizes.size,
+    document_count: 1,
+    words: ["a", "b"],
+    anchors: [none, none],
+    tokens,
+    priors,
+    rng: (0, 0, 0, 1),
+    sweeps: 0,
+  }
+
+  Model.restore(SavedRun { snapshot, collection: none }.encode())
+}
+
+test "a nearly empty topic never gets more of a word than a topic with more of its tokens" (
+  sizes: Sizes,
+  any_priors: Priors,
+  repeats: Few,
+) {
+  model = lopsided(sizes, each(Priors { alpha: 0.1, beta: 0.01 }, any_priors))
+  for word in samples.tokens("a b") {
+    counts = model.counts_of_word(word) else panic("the model has this word")
+    placed = model.place(List.filled(repeats + 1, word)) else panic("the model has this word")
+    for topic, share in placed.shares {
+      if not is_under_a_tenth(model, topic) { continue }
+      for other, count in counts {
+        if count > counts[topic] { expect share <= placed.shares[other] }
+      }
+    }
+  }
+}
+
+test "among topics of any sizes, a document is placed as a plain version would place it" (
+  sizes: Sizes,
+) {
+  priors = each(Priors { alpha: 0.1, beta: 0.01 }, Priors { alpha: 3.0, beta: 0.9 })
+  tokens = samples.tokens(each("a", "a a b"))
+  expect_plain_shares(lopsided(sizes, priors), word_count: 2, priors, tokens)
 }
 
 // An untrained model's topics are nearly alike, and a large beta makes them more so.
