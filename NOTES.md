@@ -22,6 +22,8 @@
 10. An addition that's refused, or that's empty, leaves the model exactly as it was.
 11. A merge loses no token and adds none, and moves none that wasn't in the first topic.
 12. A merge that's refused leaves the model exactly as it was.
+13. A nearly empty topic never gets more of a one-word document than a topic that has more of that
+    word's tokens.
 
 ## Other rules
 - A document with no kept token keeps its number, and no search returns it.
@@ -40,6 +42,8 @@
 - Placing uses no random numbers and ignores the tokens' order. It puts an anchored word wholly in
   its topic.
 - Placing never gives a topic that has none of the document's words more than one that has some.
+- The average that makes a topic nearly empty is over all the topics, even empty ones. An addition
+  goes by the earlier tokens that stay, once its anchors have moved them.
 - Placing stops after 1,000 rounds, even if topics that are nearly alike haven't settled by then.
 - A run can only pause between two sweeps.
 - A run that an earlier release saved can be restored, and goes on as it would have there. It

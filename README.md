@@ -74,6 +74,11 @@ theme may still be flagged if its documents' lengths explain its words' meetings
 all the long documents to itself. Noise can pass if its words are rare, or if there are many topics
 for few documents.
 
+A topic is **nearly empty** if it has under a tenth of the average topic's tokens, as training after a
+merge can leave one. Placing, in `place` or in `add`, goes as if such a topic were as large as the
+largest, with its count of each word unchanged, so that a stray token doesn't capture a search. A
+small topic that's over the limit goes by its own size, and can still take a word from a larger one.
+
 5,000 documents of 200 tokens, with 50 topics, took 18 s for 200 sweeps on one core, and a search of
 them took about 1 ms. A model holds 24 bytes for each kept token, and 8 for each topic of each kept
 word and each document. Each of those also takes about 32 bytes, apart from the words' text and
@@ -188,7 +193,8 @@ the claims of Stet's own libraries. The laws about pausing and batches are in
 - Training draws what the textbook's sampler does, with your priors or the default ones. A long run
   matches the exact posterior of a tiny collection.
 - Placing agrees with a plain version, and on a model of two topics, no other blend fits better. A
-  topic with none of a document's words never gets more of it than a topic with some.
+  topic with none of a document's words never gets more of it than a topic with some. A nearly
+  empty topic never gets more of a one-word document than a topic with more of that word's tokens.
 - Coherence agrees with a plain version on a topic's ten leading words, and the distinctive words
   come in order of their scores. Long documents of other words don't get a sound topic flagged, and
   shuffled text is flagged.
