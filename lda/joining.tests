@@ -95,3 +95,26 @@ test "tokens can be added at the ends of the priors' range, and to a model that 
   var model = Model.new(each([], samples.documents("a b | b c")), options, random.new(1))
   expect added_counts(edit model, "a c c d").sum() == 4
 }
+
+test "one known word doesn't send a whole batch to one topic" {
+  set_time_limit(120s)
+
+  seed = each(1..=5)
+  var rng = random.new(seed)
+  documents = List.filled_by(1000, document => {
+    List.filled_by(100, _ => "t{document % 10}w{rng.below(100)}") + ["page"]
+  })
+
+  var model = Model.new(documents[..1], Options { topic_count: 10 }, random.new(seed))
+  _ = model.add(documents[1..])
+  expect model.counts().all(count => 100 * count <= 15 * model.token_count())
+}
+
+test "new words follow the known ones if those are a quarter of the words, and not if they're fewer" {
+  model = Model.new(samples.documents("goal | bread"), two_topics, random.new(each(1..=5)))
+  line = "bread" + " x y z".repeat(100)
+  var quarter = copy model, fifth = copy model
+  expect added_counts(edit quarter, line) == [0, 301]
+  counts = added_counts(edit fifth, line + " w".repeat(100))
+  expect counts.sum() == 401 and counts.all(count => 150 <= count <= 251)
+}
