@@ -118,3 +118,43 @@ test "new words follow the known ones if those are a quarter of the words, and n
   counts = added_counts(edit fifth, line + " w".repeat(100))
   expect counts.sum() == 401 and counts.all(count => 150 <= count <= 251)
 }
+
+type KnownCount = Size where it <= 5
+type NewCount = Size where 1 <= it <= 18
+type Repeats = Size where 1 <= it <= 300
+
+fn numbered(name: Str, count: Size) -> List<Text> { List.filled_by(count, at => "{name}{at}") }
+
+fn repeated(words: [Text], times: Size) -> List<Text> {
+  words.flat_map(word => List.filled(times, word))
+}
+
+// The known words are all in topic 1, and beta is too small to start one anywhere else. The new
+// words are too rare to keep until the batch brings a second document of them.
+test "new words start at random just if under a quarter of a document's kept words are known" (
+  known_count: KnownCount,
+  new_count: NewCount,
+  repeats: Repeats,
+  seed: u8,
+) {
+  (is_earlier, is_anchored, is_restored) = (each(false, true), each(false, true), each(false, true))
+  (known, new) = (numbered("known", known_count), numbered("new", new_count))
+  document = repeated(known, repeats) + repeated(new, 1000 / new_count) + ["the", "rare"]
+  anchors = if is_anchored { known.map(word => Anchor { word, topic: 1 }) } else { [] }
+  options = Options { topic_count: 2, anchors, beta: 1e-50, stop_words: ["the"], min_documents: 2 }
+
+  documents: List<List<Text>> = [known, known, document, new]
+  first = if is_earlier { 3 } else { 2 }
+  var model = Model.new(documents[..first], options, random.new(seed))
+  model.merge(0, 1)
+  if is_restored { model = Model.restore(model.save()) }
+  _ = model.add(documents[first..])
+
+  for word in known { expect model.counts_of_word(word) == [0, repeats + 2] }
+  strays = model.counts_of_document(2)[0]
+  if F64(known_count) / F64(known_count + new_count) < 0.25 {
+    expect 400 < strays < 600
+  } else {
+    expect strays == 0
+  }
+}
