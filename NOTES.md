@@ -46,8 +46,8 @@
   goes by the earlier tokens that stay, once its anchors have moved them.
 - Placing stops after 1,000 rounds, even if topics that are nearly alike haven't settled by then.
 - A run can only pause between two sweeps.
-- A run that an earlier release saved can be restored, and goes on as it would have there. It
-  refuses even an empty addition.
+- A run that an earlier release saved can be restored, and trains as it would have there. Placing
+  and additions go by today's rules. One from before there were additions refuses even an empty one.
 - A model's count of sweeps stops at 2^56, which takes forged bytes, and it goes on training.
 - Giving the same anchor twice is allowed, in one batch or in two.
 - An addition of no documents returns the number that the next document will get.

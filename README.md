@@ -98,9 +98,11 @@ Old documents and topics keep their numbers, and the options and the count of sw
 - **Anchors.** New ones join the old, and take all their words' tokens at once. The word may be in
   any document, even if it was dropped as rare or common. A batch fails with the `BadAnchor` that a
   new model of everything would give, and then changes nothing.
-- **Where tokens start.** A new document starts near the blend that `place` would give it, so a search
-  finds it before any more training. A word that's new to the model follows the known words of its
-  document, or starts at random if there are none. Train to let the topics take in new themes.
+- **Where tokens start.** A new document usually starts near the blend that `place` would give it, so
+  a search finds it before any more training. A word that's new to the model follows the known words
+  of its document, whether that's a new document or an earlier one. But **if under a quarter of a
+  document's different kept words are known, its new words start at random, and searches may miss it
+  before training.** Train to let the topics take in new themes.
 
 Adding 100 documents to the 5,000 above took about 0.2 s, and up to 0.9 s with 200,000 different
 words. Each call goes over the whole collection, and briefly needs about 100 more bytes for each of
