@@ -62,7 +62,8 @@ and lower-case your text first.
 
 On real text, drop the rarest and commonest words, as with `min_documents: 3` and
 `max_document_share: 0.15`. With only a few documents, the topics depend a lot on the seed.
-An anchor usually draws its theme to its topic, and two or three for a topic make that likelier.
+In a new model, an anchor usually draws its theme to its topic, and two or three for a topic make
+that likelier. One that's added after training doesn't (see below).
 
 A topic's coherence says how often its ten leading words share a document, from -1 (never) through
 0 (as by chance) to 1. It's flagged if that's under `min_coherence`, which is 0.05 by default, or if
@@ -98,6 +99,9 @@ Old documents and topics keep their numbers, and the options and the count of sw
 - **Anchors.** New ones join the old, and take all their words' tokens at once. The word may be in
   any document, even if it was dropped as rare or common. A batch fails with the `BadAnchor` that a
   new model of everything would give, and then changes nothing.
+- **A late anchor doesn't draw its theme.** In a trained model it moves its own word, and the rest of
+  the theme usually stays behind, even after 1,000 more sweeps. So anchor late words to the topic
+  that already has their theme, or else make a new model.
 - **Where tokens start.** A new document usually starts near the blend that `place` would give it, so
   a search finds it before any more training. A word that's new to the model follows the known words
   of its document, whether that's a new document or an earlier one. But **if under a quarter of a

@@ -174,6 +174,9 @@ internal spec fn Model.is_of(self, documents: [List<Text>], options: Options) ->
 // options then apply to the whole collection, which may keep or drop words of earlier documents.
 // A token that stays is only moved by an anchor, and a batch that's refused changes nothing.
 //
+// An anchor that's added after training doesn't draw its theme. Anchor late words to the topic that
+// already has their theme, or else make a new model.
+//
 // Each call goes over the whole collection, so add many documents at once if you can.
 pub fn Model.add(edit self, documents: [List<Text>] = [], anchors: [Anchor] = []) -> Size
     fails BadAnchor | SavedByEarlierRelease {

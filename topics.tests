@@ -156,7 +156,7 @@ test "anchored words stay apart, though their documents pull them together" {
   }
 }
 
-test "an anchor draws its whole theme to its topic" {
+test "a new model's anchor draws its whole theme to its topic" {
   anchored = [Anchor { word: "sea0", topic: 2 }, Anchor { word: "sky0", topic: 0 }]
   options = Options { ..three_topics, anchors: anchored }
   model = trained(samples.themed_documents(), options, seed: each(0..10))

@@ -7,7 +7,9 @@ pub type Share = F64 where 0.0 <= it <= 1.0
 // odds of a topic can neither overflow nor round to zero.
 pub type Prior = F64 where 1e-50 <= it <= 1e50
 
-// Keeps every token of a word in one topic, which draws the word's theme to that topic.
+// Keeps every token of a word in one topic. In a new model, that usually draws the word's theme
+// there. In a trained one it doesn't, so anchor a late word to the topic that already has its
+// theme, or else make a new model.
 pub data Anchor { word: Text, topic: Size }
 
 pub data Options {
