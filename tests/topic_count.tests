@@ -1,0 +1,37 @@
+// Tries topic counts around the limit, as a user would.
+
+import codec
+import random
+import topics { Model, Options, TopicCount }
+import /lda/samples
+
+test "a topic count is from 1 to 10,000" {
+  for count in [1, 10_000] { expect TopicCount.of(count) == count }
+  for count in [0, 10_001, 1_000_000_000_000] { expect TopicCount.of(count) is none }
+}
+
+test "a model of 10,000 topics can be made, trained, saved and restored" {
+  options = Options { topic_count: 10_000 }
+  var model = Model.new(samples.documents("a b | c"), options, random.new(each(1..=5)))
+  model.train(5)
+  restored = Model.restore(model.save())
+  expect restored.counts().size == 10_000 and restored.counts().sum() == 3
+  expect restored.save() == model.save()
+}
+
+// The last release without the limit saved this, for "a b | c" with 10,001 topics.
+const over_the_limit = """
+  df51dd4488a20d1314af2db838ab7bdeab87da3df6641f3df2f01881f7e6ec1fd44858884590cbdf1f1edd421c398f81
+  e41f9c494329233ce2cb63e0e0e0191127a303506b6583f7dd19751b00001954140100196d1602010002822030464be2
+  9a9999999999b93fe27b14ae47e17a843f63416141624163858f0575173c40b7473df601624200014102e20000000000
+  00f03f6063416141624163
+  """
+
+test "a saved run that has more topics still restores, and can be added to and trained" {
+  saved = codec.from_hex(over_the_limit.replace("\n", "")) else panic("it's valid hex")
+  var model = Model.restore(saved)
+  expect model.save() == saved
+  expect model.add([["a", "d"]]) == 2
+  model.train(1)
+  expect model.topic_count() == 10_001 and model.token_count() == 5
+}
