@@ -109,6 +109,9 @@ pub fn Model.new(documents: [List<Text>], options: Options, take rng: random.Rng
     result.topic_count() == options.topic_count and result.document_count() == documents.size
   }
 
+  // No options can ask for more topics than this, each of which takes memory.
+  claim if succeeds { result.topic_count() <= 10_000 }
+
   // It keeps just the words that the options say to.
   claim if succeeds {
     every word: Text { result.has_word(word) == is_kept(word, documents, options) }

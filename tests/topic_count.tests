@@ -2,7 +2,7 @@
 
 import codec
 import random
-import topics { Model, Options, TopicCount }
+import topics { Anchor, Model, Options, TopicCount }
 import /lda/samples
 
 test "a topic count is from 1 to 10,000" {
@@ -27,11 +27,29 @@ const over_the_limit = """
   00f03f6063416141624163
   """
 
+fn saved_bytes() -> List<u8> {
+  codec.from_hex(over_the_limit.replace("\n", "")) else panic("it's valid hex")
+}
+
 test "a saved run that has more topics still restores, and can be added to and trained" {
-  saved = codec.from_hex(over_the_limit.replace("\n", "")) else panic("it's valid hex")
-  var model = Model.restore(saved)
-  expect model.save() == saved
+  var model = Model.restore(saved_bytes())
+  expect model.save() == saved_bytes()
   expect model.add([["a", "d"]]) == 2
   model.train(1)
   expect model.topic_count() == 10_001 and model.token_count() == 5
+}
+
+test "every call works on a saved run that has more topics, even with the last of them" {
+  var model = Model.restore(saved_bytes())
+  expect model.add(anchors: [Anchor { word: "c", topic: 10_001 }]) fails _
+  _ = model.add([["c", "d"]], [Anchor { word: "c", topic: 10_000 }])
+  for word in ["a", "b"] {
+    counts = model.counts_of_word(word) else panic("the word is kept")
+    model.merge(counts.find(1) else panic("it has one token"), 10_000)
+  }
+
+  model = Model.restore(model.save())
+  expect model.topics()[10_000].token_count == 5
+  blend = model.place(["c"]) else panic("the model has the word")
+  expect model.search(blend).size == 3 and model.similar_to(0).size == 2
 }
