@@ -2,7 +2,7 @@
 // has no `pub module` line, so the package's users can't import it.
 
 import random
-import ./lda/options { Anchor, Input }
+import ./lda/options { Anchor, Input, Options, Rules }
 import ./topics { BadAnchor, Model, RestoreError, saved_run_decides_model }
 
 // A model that's saved and restored is the same model, down to its place in the random numbers.
@@ -92,19 +92,24 @@ pub fn grow_with_pauses(edit paused: Model, edit whole: Model, steps: [Change?],
 }
 
 // However its documents and anchors were split into batches, a model keeps what a new model of them
-// all would. `input` gathers the batches that are accepted.
-pub fn grow_in_batches(edit input: Input, take rng: random.Rng, changes: [Change]) -> Model
-    fails BadAnchor {
-  claim if succeeds { result.is_of(input.documents, input.options) }
+// all would. `input` starts with the first documents, and gathers the batches that are accepted.
+pub fn grow_in_batches(
+  edit input: Input,
+  options: Options,
+  take rng: random.Rng,
+  changes: [Change],
+) -> Model fails BadAnchor {
+  claim if succeeds { result.is_of(input.documents, input.rules) }
 
-  var model = Model.new(input.documents, input.options, rng)
+  input.rules = Rules.of(options)
+  var model = Model.new(input.documents, options, rng)
   for change in changes {
     match change {
       :train(sweeps) => model.train(sweeps)
       :add(documents, anchors) => {
         _ = model.add(documents, anchors) catch _ { continue }
         input.documents.extend(documents)
-        input.options.anchors.extend(anchors)
+        input.rules.anchors.extend(anchors)
       }
       :merge(from, into) => model.merge(from, into) catch _ {}
     }

@@ -12,7 +12,7 @@ import ./lda/blend as blends
 import ./lda/coherence
 import ./lda/collection { Collection, explains_alike, keeps_same_tokens, keeps_same_words }
 import ./lda/growth
-import ./lda/options as settings { Input }
+import ./lda/options as settings { Input, Rules }
 import ./lda/placing
 import ./lda/ranking
 import ./lda/sampler { Priors }
@@ -114,7 +114,9 @@ pub fn Model.new(documents: [List<Text>], options: Options, take rng: random.Rng
 
   // It keeps just the words that the options say to.
   claim if succeeds {
-    every word: Text { result.has_word(word) == is_kept(word, documents, options) }
+    every word: Text {
+      result.has_word(word) == is_kept(word, documents, Rules.of(options))
+    }
   }
 
   // Every token of a word that's kept is counted.
@@ -147,26 +149,27 @@ pub fn Model.new(documents: [List<Text>], options: Options, take rng: random.Rng
   }
 
   // This sums up what it keeps, for the claims about additions to start from.
-  claim if succeeds { result.is_of(documents, options) }
+  claim if succeeds { result.is_of(documents, Rules.of(options)) }
 
-  vocabulary = Vocabulary.choose(documents, options)
-  anchored = anchor_rules.by_word(vocabulary, options)
+  rules = Rules.of(options)
+  vocabulary = Vocabulary.choose(documents, rules)
+  anchored = anchor_rules.by_word(vocabulary, rules)
   tally = start.first_tally(documents, vocabulary, anchored, options.topic_count, edit rng)
   priors = Priors { alpha: options.alpha, beta: options.beta }
-  collection = Collection.of(documents, options)
-  proof keeps_same_tokens(collection, documents, options, vocabulary)
+  collection = Collection.of(documents, rules)
+  proof keeps_same_tokens(collection, documents, rules, vocabulary)
   Model { vocabulary, tally, priors, rng, collection, sweeps: 0 }
 }
 
-// Whether the model has just the words, tokens and anchors that these documents and options call
+// Whether the model has just the words, tokens and anchors that these documents and rules call
 // for, and remembers the rest.
-internal spec fn Model.is_of(self, documents: [List<Text>], options: Options) -> Bool {
+internal spec fn Model.is_of(self, documents: [List<Text>], rules: Rules) -> Bool {
   @collection is some(collection)
-    and collection.is_of(documents, options)
-    and @topic_count() == options.topic_count
-    and (every word: Text { @has_word(word) == is_kept(word, documents, options) })
+    and collection.is_of(documents, rules)
+    and @topic_count() == rules.topic_count
+    and (every word: Text { @has_word(word) == is_kept(word, documents, rules) })
     and (every anchor: Anchor {
-      options.anchors.has(anchor) == (@anchor_of(anchor.word) == anchor.topic)
+      rules.anchors.has(anchor) == (@anchor_of(anchor.word) == anchor.topic)
     })
     and every document, tokens in documents {
       @tally.words_in(document) == tokens.filter_map(word => @vocabulary.id_of(word))
@@ -195,10 +198,10 @@ pub fn Model.add(edit self, documents: [List<Text>] = [], anchors: [Anchor] = []
   // It fails just if a new model of everything would, and otherwise keeps what that would.
   claim every before: Input {
     every after: Input {
-      if (old self).is_of(before.documents, before.options)
+      if (old self).is_of(before.documents, before.rules)
           and after.follows(before, documents, anchors) {
         succeeds == after.has_sound_anchors()
-          and if succeeds { @is_of(after.documents, after.options) }
+          and if succeeds { @is_of(after.documents, after.rules) }
       }
     }
   }
@@ -218,7 +221,7 @@ pub fn Model.add(edit self, documents: [List<Text>] = [], anchors: [Anchor] = []
   first = @document_count()
   if documents.is_empty() and anchors.is_empty() { return first }
 
-  options = Options {
+  rules = Rules {
     topic_count: @topic_count(),
     // The old ones come first, so that a clash is blamed on a new one.
     anchors: @anchors() + anchors,
@@ -230,18 +233,18 @@ pub fn Model.add(edit self, documents: [List<Text>] = [], anchors: [Anchor] = []
   spec earlier = collection
   collection.add(documents)
   whole = collection.spelled()
-  vocabulary = Vocabulary.choose(whole, options)
+  vocabulary = Vocabulary.choose(whole, rules)
 
   // Choosing from what the model remembers is the same as choosing from all that it was given.
   prove every before: Input {
     every after: Input {
-      if @is_of(before.documents, before.options) and after.follows(before, documents, anchors) {
-        collection.is_of(after.documents, after.options)
+      if @is_of(before.documents, before.rules) and after.follows(before, documents, anchors) {
+        collection.is_of(after.documents, after.rules)
           and (every anchor: Anchor {
-            options.anchors.has(anchor) == after.options.anchors.has(anchor)
+            rules.anchors.has(anchor) == after.rules.anchors.has(anchor)
           })
           and (every word: Text {
-            vocabulary.has(word) == is_kept(word, after.documents, after.options)
+            vocabulary.has(word) == is_kept(word, after.documents, after.rules)
           })
           and every document, tokens in after.documents {
             collection.words_in(document).filter_map(word => vocabulary.id_of(word))
@@ -250,16 +253,14 @@ pub fn Model.add(edit self, documents: [List<Text>] = [], anchors: [Anchor] = []
       }
     }
   } by {
-    prove collection.is_of(after.documents, after.options)
-    prove every anchor: Anchor {
-      options.anchors.has(anchor) == after.options.anchors.has(anchor)
-    }
+    prove collection.is_of(after.documents, after.rules)
+    prove every anchor: Anchor { rules.anchors.has(anchor) == after.rules.anchors.has(anchor) }
 
-    keeps_same_words(collection, after.documents, after.options, whole, options)
-    keeps_same_tokens(collection, after.documents, after.options, vocabulary)
+    keeps_same_words(collection, after.documents, after.rules, whole, rules)
+    keeps_same_tokens(collection, after.documents, after.rules, vocabulary)
   }
 
-  anchored = anchor_rules.by_word(vocabulary, options)
+  anchored = anchor_rules.by_word(vocabulary, rules)
 
   // Nothing can be refused from here on.
   words = growth.Words { before: @vocabulary, after: vocabulary, anchors: anchored }
@@ -314,7 +315,7 @@ pub fn Model.merge(edit self, from: Int, into: Int) fails BadMerge {
   // It changes nothing but the tokens' topics, so it uses no random numbers and counts no sweep.
   claim identical(self, Model { ..old self, tally: @tally }) and @tally.has_same_corpus(old @tally)
   claim every input: Input {
-    if (old self).is_of(input.documents, input.options) { @is_of(input.documents, input.options) }
+    if (old self).is_of(input.documents, input.rules) { @is_of(input.documents, input.rules) }
   }
 
   // The first topic's tokens go to the second, and no other token moves.
@@ -361,7 +362,7 @@ pub fn Model.train(edit self, sweeps: Size) {
   // Training doesn't add, drop or change a token, a word or an anchor.
   claim @tally.has_same_corpus(old @tally) and identical(@vocabulary, old @vocabulary)
   claim every input: Input {
-    if (old self).is_of(input.documents, input.options) { @is_of(input.documents, input.options) }
+    if (old self).is_of(input.documents, input.rules) { @is_of(input.documents, input.rules) }
   }
 
   // Every sweep uses the model's own priors, and they stay as they are.

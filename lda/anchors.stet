@@ -1,6 +1,6 @@
 // Checks the caller's anchors, and looks up their words.
 
-import ./options { Anchor, Options }
+import ./options { Anchor, Rules }
 import ./vocabulary { Vocabulary }
 
 // Why an anchor is refused. Ignoring one would leave a topic without the theme that it was meant
@@ -25,20 +25,18 @@ BadAnchor is Shown {
 }
 
 // Returns the topic that each word of the vocabulary is anchored to, if any.
-pub fn by_word(vocabulary: Vocabulary, options: Options) -> List<Size?> fails BadAnchor {
+pub fn by_word(vocabulary: Vocabulary, rules: Rules) -> List<Size?> fails BadAnchor {
   // Anchors are only refused for a reason.
-  claim succeeds == every anchor in options.anchors {
-    anchor.topic < options.topic_count
-      and not options.stop_words.has(anchor.word)
+  claim succeeds == every anchor in rules.anchors {
+    anchor.topic < rules.topic_count
+      and not rules.stop_words.has(anchor.word)
       and vocabulary.has(anchor.word)
-      and every other in options.anchors {
-        other.word != anchor.word or other.topic == anchor.topic
-      }
+      and every other in rules.anchors { other.word != anchor.word or other.topic == anchor.topic }
   }
 
   claim if succeeds { result.size == vocabulary.words.size }
   claim if succeeds {
-    every anchor in options.anchors {
+    every anchor in rules.anchors {
       vocabulary.id_of(anchor.word) is some(word) and result[word] == anchor.topic
     }
   }
@@ -46,20 +44,20 @@ pub fn by_word(vocabulary: Vocabulary, options: Options) -> List<Size?> fails Ba
   // No other word is anchored.
   claim if succeeds {
     every word, topic in result {
-      topic is none or any anchor in options.anchors { vocabulary.id_of(anchor.word) == word }
+      topic is none or any anchor in rules.anchors { vocabulary.id_of(anchor.word) == word }
     }
   }
 
   var topics: List<Size?> = List.filled(vocabulary.words.size, none)
-  for at, anchor in options.anchors {
+  for at, anchor in rules.anchors {
     invariant every word, topic in topics {
-      topic is none or any earlier in options.anchors[..at] {
+      topic is none or any earlier in rules.anchors[..at] {
         vocabulary.id_of(earlier.word) == word and earlier.topic == topic
       }
     }
 
-    if anchor.topic >= options.topic_count { fail :no_such_topic(anchor) }
-    if options.stop_words.has(anchor.word) { fail :stop_word(anchor) }
+    if anchor.topic >= rules.topic_count { fail :no_such_topic(anchor) }
+    if rules.stop_words.has(anchor.word) { fail :stop_word(anchor) }
     word = vocabulary.id_of(anchor.word) else fail :not_in_documents(anchor)
     if topics[word] is some(first) and first != anchor.topic { fail :second_topic(anchor) }
     topics[word] = anchor.topic

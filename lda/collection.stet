@@ -4,7 +4,7 @@
 part proofs/collection
 
 import bytes { Bytes }
-import ./options { Options, Share }
+import ./options { Rules, Share }
 import ./tally { Tally }
 import ./vocabulary { Vocabulary, is_kept, words_decide_lookups }
 
@@ -30,17 +30,17 @@ pub spec fn Collection.words_in(self, document: Int) -> [Text] {
   @documents[document].map(word => @words[word])
 }
 
-// Whether it remembers just these documents and options.
-pub spec fn Collection.is_of(self, documents: [List<Text>], options: Options) -> Bool {
-  @has_rules_of(options) and @size() == documents.size and every document, tokens in documents {
+// Whether it remembers just these documents and rules.
+pub spec fn Collection.is_of(self, documents: [List<Text>], rules: Rules) -> Bool {
+  @has_rules_of(rules) and @size() == documents.size and every document, tokens in documents {
     @words_in(document) == tokens.filter(word => not @stop_words.has(word))
   }
 }
 
-pub spec fn Collection.has_rules_of(self, options: Options) -> Bool {
-  @stop_words == options.stop_words
-    and @min_documents == options.min_documents
-    and identical(@max_document_share, options.max_document_share)
+pub spec fn Collection.has_rules_of(self, rules: Rules) -> Bool {
+  @stop_words == rules.stop_words
+    and @min_documents == rules.min_documents
+    and identical(@max_document_share, rules.max_document_share)
 }
 
 // Whether a tally has these documents, each with just its words that are in the vocabulary.
@@ -50,13 +50,13 @@ pub spec fn Collection.explains(self, vocabulary: Vocabulary, tally: Tally) -> B
   }
 }
 
-pub fn Collection.of(documents: [List<Text>], options: Options) -> Collection {
-  claim result.is_of(documents, options)
+pub fn Collection.of(documents: [List<Text>], rules: Rules) -> Collection {
+  claim result.is_of(documents, rules)
 
   var collection = Collection {
-    stop_words: options.stop_words,
-    min_documents: options.min_documents,
-    max_document_share: options.max_document_share,
+    stop_words: rules.stop_words,
+    min_documents: rules.min_documents,
+    max_document_share: rules.max_document_share,
     words: [],
     documents: [],
   }

@@ -1,11 +1,12 @@
 import random
 import /topics { Model }
+import ./options { Options }
 import ./samples
 
 const dropping = Options { topic_count: 2, stop_words: ["the"], min_documents: 2 }
 
 test "a collection has its documents' words in order, however rare, but no stop word" {
-  collection = Collection.of(samples.documents("b the a b | | the | a c"), dropping)
+  collection = Collection.of(samples.documents("b the a b | | the | a c"), Rules.of(dropping))
   expect collection.spelled() == samples.documents("b a b | | | a c")
   expect collection.words == ["b", "a", "c"]
 }

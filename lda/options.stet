@@ -28,23 +28,47 @@ pub data Options {
   max_document_share: Share = 1.0,
 }
 
-// All that a model has been given, with every anchor in the options. It's only for the claims.
-pub data Input { documents: List<List<Text>>, options: Options }
+// The options that decide which words and anchors a model keeps.
+pub data Rules {
+  topic_count: Size,
+  anchors: List<Anchor>,
+  stop_words: List<Text>,
+  min_documents: Size,
+  max_document_share: Share,
+}
+
+pub fn Rules.of(options: Options) -> Rules {
+  // The claims about what a model keeps go by its rules, so they rest on this.
+  claim result.topic_count == options.topic_count
+    and result.anchors == options.anchors
+    and result.stop_words == options.stop_words
+    and result.min_documents == options.min_documents
+    and identical(result.max_document_share, options.max_document_share)
+
+  Rules {
+    topic_count: options.topic_count,
+    anchors: options.anchors,
+    stop_words: options.stop_words,
+    min_documents: options.min_documents,
+    max_document_share: options.max_document_share,
+  }
+}
+
+// All that a model has been given, with every anchor in the rules. It's only for the claims.
+pub data Input { documents: List<List<Text>>, rules: Rules }
 
 // Whether this is `before` followed by a batch.
 pub spec fn Input.follows(self, before: Input, documents: [List<Text>], anchors: [Anchor]) -> Bool {
   @documents == before.documents + documents
-    and @options.anchors == before.options.anchors + anchors
-    and identical(@options, Options { ..before.options, anchors: @options.anchors })
+    and @rules.anchors == before.rules.anchors + anchors
+    and identical(@rules, Rules { ..before.rules, anchors: @rules.anchors })
 }
 
 pub spec fn Input.has_sound_anchors(self) -> Bool {
-  every anchor in @options.anchors {
-    anchor.topic < @options.topic_count
-      and not @options.stop_words.has(anchor.word)
+  every anchor in @rules.anchors {
+    anchor.topic < @rules.topic_count
+      and not @rules.stop_words.has(anchor.word)
       and @documents.any(tokens => tokens.has(anchor.word))
-      and every other in @options.anchors {
-        other.word != anchor.word or other.topic == anchor.topic
-      }
+      and every other in @rules.anchors { other.word != anchor.word or other.topic == anchor.topic }
   }
 }

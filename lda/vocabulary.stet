@@ -1,6 +1,6 @@
 // Chooses the words that a model keeps, and numbers them.
 
-import ./options { Options }
+import ./options { Rules }
 
 pub type Vocabulary { pub readonly words: List<Text>, ids: Map<Text, Size> }
   // A word's id is its position in `words`.
@@ -64,41 +64,41 @@ pub fn Vocabulary.ids_of(self, tokens: [Text]) -> List<Size> {
   tokens.filter_map(word => @id_of(word))
 }
 
-// Returns the words that the options keep, in the order that they first appear.
-pub fn Vocabulary.choose(documents: [List<Text>], options: Options) -> Vocabulary {
-  claim every word: Text { result.has(word) == is_kept(word, documents, options) }
+// Returns the words that the rules keep, in the order that they first appear.
+pub fn Vocabulary.choose(documents: [List<Text>], rules: Rules) -> Vocabulary {
+  claim every word: Text { result.has(word) == is_kept(word, documents, rules) }
 
-  stop_words = Set.of(options.stop_words)
-  anchored = Set.of(options.anchors.map(anchor => anchor.word))
+  stop_words = Set.of(rules.stop_words)
+  anchored = Set.of(rules.anchors.map(anchor => anchor.word))
   var kept = List<Text>()
   frequencies = document_frequencies(documents)
   for word, frequency in frequencies {
     invariant every other: Text {
-      kept.has(other) == (not _rest.has(other) and is_kept(other, documents, options))
+      kept.has(other) == (not _rest.has(other) and is_kept(other, documents, rules))
     }
 
     if stop_words.has(word) { continue }
-    if anchored.has(word) or is_in_range(frequency, documents.size, options) { kept.push(word) }
+    if anchored.has(word) or is_in_range(frequency, documents.size, rules) { kept.push(word) }
   }
 
   Vocabulary.of(kept)
 }
 
-// A word is only dropped if the options ask for that, and only a stop word overrules an anchor.
-pub spec fn is_kept(word: Text, documents: [List<Text>], options: Options) -> Bool {
+// A word is only dropped if the rules ask for that, and only a stop word overrules an anchor.
+pub spec fn is_kept(word: Text, documents: [List<Text>], rules: Rules) -> Bool {
   frequency = documents.count(tokens => tokens.has(word))
   frequency > 0
-    and not options.stop_words.has(word)
-    and (options.anchors.any(anchor => anchor.word == word)
-      or (frequency >= options.min_documents
-        and F64(frequency) / F64(documents.size) <= options.max_document_share))
+    and not rules.stop_words.has(word)
+    and (rules.anchors.any(anchor => anchor.word == word)
+      or (frequency >= rules.min_documents
+        and F64(frequency) / F64(documents.size) <= rules.max_document_share))
 }
 
 // Whether a word that's in `frequency` documents is neither too rare nor too common.
-fn is_in_range(frequency: Int, document_count: Size, options: Options) -> Bool {
+fn is_in_range(frequency: Int, document_count: Size, rules: Rules) -> Bool {
   // Multiplying the share instead would drop a word that's just at it, as 0.29 * 100 is under 29.
   share = F64(frequency) / F64(document_count)
-  frequency >= options.min_documents and share <= options.max_document_share
+  frequency >= rules.min_documents and share <= rules.max_document_share
 }
 
 // Counts the documents that each word is in.

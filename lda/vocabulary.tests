@@ -1,14 +1,14 @@
-import ./options { Anchor }
+import ./options { Anchor, Options }
 import ./samples
 
 const keep_all = Options { topic_count: 2 }
 
 fn kept(text: Str, options: Options) -> List<Text> {
-  Vocabulary.choose(samples.documents(text), options).words
+  Vocabulary.choose(samples.documents(text), Rules.of(options)).words
 }
 
 test "words are numbered in the order that they first appear" {
-  vocabulary = Vocabulary.choose(samples.documents("b a b | | c a"), keep_all)
+  vocabulary = Vocabulary.choose(samples.documents("b a b | | c a"), Rules.of(keep_all))
   expect vocabulary.words == ["b", "a", "c"]
   expect vocabulary.id_of("c") == 2 and vocabulary.id_of("d") is none
 }
@@ -42,7 +42,7 @@ test "a word is kept just if the options say so" (
 ) {
   quarters = each(0..=4)
   documents = words.map(document => document.map(word => "w{word}"))
-  vocabulary = Vocabulary.choose(documents, Options {
+  vocabulary = Vocabulary.choose(documents, Rules {
     topic_count: 1,
     anchors: [Anchor { word: "w{anchored_word}", topic: 0 }],
     stop_words: ["w{stop_word}"],

@@ -33,11 +33,11 @@ pub proof fn explains_alike(
 pub proof fn keeps_same_tokens(
   collection: Collection,
   documents: [List<Text>],
-  options: Options,
+  rules: Rules,
   vocabulary: Vocabulary,
 ) {
-  require collection.is_of(documents, options)
-  require every word in options.stop_words { not vocabulary.has(word) }
+  require collection.is_of(documents, rules)
+  require every word in rules.stop_words { not vocabulary.has(word) }
   claim every document, tokens in documents {
     collection.words_in(document).filter_map(word => vocabulary.id_of(word))
       == tokens.filter_map(word => vocabulary.id_of(word))
@@ -60,19 +60,19 @@ proof fn stop_words_have_no_ids(tokens: [Text], stop_words: [Text], vocabulary: 
 pub proof fn keeps_same_words(
   collection: Collection,
   documents: [List<Text>],
-  options: Options,
+  rules: Rules,
   spelled: [List<Text>],
-  rules: Options,
+  remembered: Rules,
 ) {
-  require collection.is_of(documents, options), collection.has_rules_of(rules)
+  require collection.is_of(documents, rules), collection.has_rules_of(remembered)
   require spelled.size == collection.size()
   require every document, tokens in spelled { tokens == collection.words_in(document) }
-  require every anchor in options.anchors { rules.anchors.has(anchor) }
-  require every anchor in rules.anchors { options.anchors.has(anchor) }
+  require every anchor in rules.anchors { remembered.anchors.has(anchor) }
+  require every anchor in remembered.anchors { rules.anchors.has(anchor) }
   claim every word: Text {
-    is_kept(word, spelled, rules) == is_kept(word, documents, options)
+    is_kept(word, spelled, remembered) == is_kept(word, documents, rules)
   } by {
-    if not options.stop_words.has(word) { same_frequency(spelled, documents, word) }
+    if not rules.stop_words.has(word) { same_frequency(spelled, documents, word) }
   }
 }
 
