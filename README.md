@@ -53,7 +53,7 @@ and lower-case your text first.
 
 | Option | Default | Meaning |
 |-|-|-|
-| `topic_count` | | How many topics to find. |
+| `topic_count` | | How many topics to find, from 1 to 10,000. |
 | `anchors` | none | Words that stay in a given topic. They're kept however rare or common they are. |
 | `alpha`, `beta` | 0.1, 0.01 | Smaller values give each document fewer topics, and each topic fewer words. |
 | `stop_words` | none | Words to drop. |
@@ -84,7 +84,8 @@ small topic that's over the limit goes by its own size, and can still take a wor
 them took about 1 ms. A model holds 24 bytes for each kept token, and 8 for each topic of each kept
 word and each document. Each of those also takes about 32 bytes, apart from the words' text and
 index. So with one topic, restoring can take 40 bytes for each of `max_counts`. What a model
-remembers for additions comes on top of that.
+remembers for additions comes on top of that. **A large collection can still run out of memory
+within the limit of 10,000 topics,** where each kept word and each document takes 80 KB.
 
 ## Adding to a model
 ```stet
@@ -154,6 +155,7 @@ release saved. It took about 5 ms for the 5,000 documents above.
   anchors that are listed above.
 - A new model has just the anchors that you asked for, training keeps them, and an anchored word
   never has a token in another topic.
+- A new model has the number of topics that you asked for, which is never over 10,000.
 - A new model has your `alpha` and `beta`, and every sweep is given those. How a sweep draws topics,
   and so whether training finds any theme, is only tested.
 - However a run's sweeps are split among calls, however often it's saved and restored, and whatever
@@ -218,4 +220,5 @@ the claims of Stet's own libraries. The laws about pausing and batches are in
 ## What's checked at run time
 A call panics if a document's number is out of range, if a blend has the wrong number of topics, or
 if an option is outside its type's range. Check numbers from outside with `TopicCount.of`, `Prior.of`
-and `Share.of`.
+and `Share.of`. `TopicCount.of` accepts just the numbers from 1 to 10,000. That limit is for new
+models: a saved run that has more topics still restores, and takes every call.

@@ -1,6 +1,8 @@
 // What a caller chooses for a run.
 
-pub type TopicCount = Size where it >= 1
+// How many topics a new model may have. Each takes memory for every word and every document.
+pub type TopicCount = Size where 1 <= it <= 10_000
+
 pub type Share = F64 where 0.0 <= it <= 1.0
 
 // A Dirichlet prior, which acts as a count that's added to each real one. Within this range, the
@@ -28,7 +30,8 @@ pub data Options {
   max_document_share: Share = 1.0,
 }
 
-// The options that decide which words and anchors a model keeps.
+// The options that decide which words and anchors a model keeps. A restored run may have more
+// topics than Options allows.
 pub data Rules {
   topic_count: Size,
   anchors: List<Anchor>,

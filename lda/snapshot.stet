@@ -6,15 +6,17 @@ import bytes { Bytes }
 import crc
 import random
 import ./collection { Collection }
-import ./options { TopicCount }
 import ./sampler { Priors }
 import ./tally { Tally, Token }
 import ./vocabulary { Vocabulary, are_distinct }
 
 const checksum_size = 4
 
+// Earlier releases had no upper limit, so a saved run may have more topics than a new model can.
+pub type SavedTopicCount = Size where it >= 1
+
 pub data Snapshot {
-  topic_count: TopicCount,
+  topic_count: SavedTopicCount,
   document_count: Size,
   words: List<Text>,
   anchors: List<Size?>,
