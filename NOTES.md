@@ -1,10 +1,7 @@
 # Notes
 
 ## Open questions
-- Should a merge be able to take a topic's anchors along? The ticket leaves the first topic empty and
-  doesn't mention anchors, but the spec says that anchored words never leave their topics (rule 2).
-  We keep the rule, and refuse to merge a topic that has an anchor into another. The other way round
-  works if the other topic has none, but two topics that both have anchors can't be merged.
+None.
 
 ## Rules that always hold
 1. The topics' counts add up to exactly the number of tokens kept. No token is lost or counted twice.

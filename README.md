@@ -120,9 +120,9 @@ also costs about 32 for each document and each different word, and that word's t
 words saves less than it did. `max_counts` doesn't limit this part, which grows with the saved bytes,
 or what a later addition takes.
 
-**A run that an earlier release saved can't be added to.** It restores and trains as it did there,
+**A run from a release that had no `add` can't be added to.** It restores and trains as it did there,
 but doesn't know its options or its dropped words. So every `add` fails with `SavedByEarlierRelease`,
-even after it's saved again. Make a new model of its documents if it has to grow. An earlier release
+even after it's saved again. Make a new model of its documents if it has to grow. Such a release
 can't restore a model that this one made.
 
 ## Merging topics
@@ -139,8 +139,8 @@ by those counts. A blend that you got before the merge doesn't, so get it again 
   topic, which later training or additions may fill again,** even with the theme that you merged. So
   merge after you've trained.
 - **Anchored words never leave their topics,** so a topic that has an anchor can't be merged into
-  another. That fails with `BadMerge.anchored`. Merge the other topic into it instead. Two topics that
-  both have anchors can't be merged.
+  another. A merge never takes anchors along, and fails with `BadMerge.anchored`. Merge the other
+  topic into it instead. Two topics that both have anchors can't be merged.
 - A number that isn't a topic's, even a negative one, fails with `BadMerge.no_such_topic`. A merge
   that fails changes nothing, and nor does merging a topic into itself.
 
@@ -164,8 +164,8 @@ release saved. It took about 5 ms for the 5,000 documents above.
   between, a model keeps just the words, tokens and anchors that a new model of them all would, and
   its counts add up to those tokens. That doesn't cover which topics the tokens are in: a model made
   in batches can find worse themes than a new one.
-- A batch is refused just if a new model of everything would be, or if an earlier release saved the
-  run.
+- A batch is refused just if a new model of everything would be, or if the run is from a release that
+  had no `add`.
 - An addition moves no token that stays, unless it anchors that token's word. It numbers its
   documents next, and leaves the number of topics, the priors and the count of sweeps alone. One
   that's refused or empty changes nothing.
@@ -214,8 +214,10 @@ the claims of Stet's own libraries. The laws about pausing and batches are in
   topic can fill again.
 - Damaged bytes are refused. If forged bytes are accepted, the model can be added to, trained,
   merged, described, searched and saved.
-- A run that an earlier release saved goes on as it did there, and refuses additions. A model that's
-  never added to trains as it did in the last release.
+- A run from a release that had no `add` goes on as it did there, and refuses additions. A model
+  that's never added to trains as it did in that release.
+- A saved run of over 10,000 topics takes every call.
+- Whether an anchor draws its theme, in a new model or a trained one.
 
 ## What's checked at run time
 A call panics if a document's number is out of range, if a blend has the wrong number of topics, or
