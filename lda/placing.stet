@@ -54,16 +54,13 @@ pub fn likelihoods_of(tally: Tally, priors: Priors, word: Size) -> List<F64> {
   largest = tally.by_topic.max() else panic("a model has a topic")
   from_prior = priors.beta / (F64(largest) + total_prior)
 
-  // A nearly empty topic counts as the largest, since one stray token is a large share of it.
+  // A topic is nearly empty if it has under a tenth of the average topic's tokens. It then counts
+  // as the largest, since one stray token would be a large share of it.
+  tenth_of_average = tally.tokens.size.ceil_div(10 * tally.by_topic.size)
   List.filled_by(tally.by_topic.size, topic => {
-    size = if is_nearly_empty(tally, topic) { largest } else { tally.by_topic[topic] }
+    size = if tally.by_topic[topic] < tenth_of_average { largest } else { tally.by_topic[topic] }
     F64(tally.by_word[word][topic]) / (F64(size) + total_prior) + from_prior
   })
-}
-
-// Whether a topic has under a tenth of the average topic's tokens.
-fn is_nearly_empty(tally: Tally, topic: Size) -> Bool {
-  10 * i128(tally.by_topic[topic]) * tally.by_topic.size < tally.tokens.size
 }
 
 // Returns how many of the tokens each topic would expect, given the document's leaning to each.
