@@ -72,8 +72,8 @@ since any two words may meet in a long one.
 
 Take the flag as advice. A real theme can score low if it's broad or its documents are short. **A
 theme may still be flagged if its documents' lengths explain its words' meetings,** as when it has
-all the long documents to itself. Noise can pass if its words are rare, or if there are many topics
-for few documents.
+all the long documents to itself, or when its words also turn up in many far longer ones. Noise can
+pass if its words are rare, or if there are many topics for few documents.
 
 A topic is **nearly empty** if it has under a tenth of the average topic's tokens, as training after a
 merge can leave one. Placing, in `place` or in `add`, goes as if such a topic were as large as the
