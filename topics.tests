@@ -1,36 +1,6 @@
-import codec
-import ./lda/samples
-import ./lda/textbook { Textbook }
-
-// Generated documents have few words, so that they share them.
-type Word = Size where it < 6
-type FewTopics = Size where 1 <= it <= 5
-
-const three_topics = Options { topic_count: 3 }
-
-fn spelled(documents: [List<Word>]) -> List<List<Text>> {
-  documents.map(words => words.map(word => "w{word}"))
-}
-
-// Makes a model of generated documents. If any has w1, that's anchored to the last topic.
-fn generated(words: [List<Word>], topic_count: TopicCount, seed: u8) -> Model {
-  var options = Options { topic_count, alpha: 0.4, beta: 0.2 }
-  if words.any(document => document.has(1)) {
-    options.anchors.push(Anchor { word: "w1", topic: topic_count - 1 })
-  }
-
-  Model.new(spelled(words), options, random.new(seed))
-}
-
-fn trained(documents: [List<Text>], options: Options = three_topics, seed: Int = 1) -> Model {
-  var model = Model.new(documents, options, random.new(seed))
-  model.train(100)
-  model
-}
-
-fn main_topic(model: Model, document: Size) -> Size {
-  model.counts_of_document(document).find_max_by(count => count) else panic("there are topics")
-}
+import /tests/helpers/models { FewTopics, generated, main_topic, placed, three_topics, trained }
+import /tests/helpers/samples { Word, from_hex, spelled }
+import /tests/helpers/textbook { Textbook }
 
 test "training gives each theme a topic of its own" {
   model = trained(samples.themed_documents(), seed: each(0..5))
@@ -438,10 +408,6 @@ test "documents with the same blend are found though they share no word" {
   expect found_documents(model.similar_to(30, limit: 1)) == [31]
 }
 
-fn placed(model: Model, line: Str) -> Blend {
-  model.place(samples.tokens(line)) else panic("the model has one of the words")
-}
-
 test "a new document is placed among the themes of its words" {
   model = trained(samples.themed_documents())
   blend = placed(model, "sea1 sea2 sea2 sky7 unheard")
@@ -546,10 +512,6 @@ const after_500_sweeps = """
   371fdb3917be5001d2ef64e002e0e003a903506b6583f7dd000000020100020200000000020202020302020102020302
   02020219f40104822030464be29a9999999999d93fe29a9999999999c93f644161416241634164
   """
-
-fn from_hex(lines: Str) -> List<u8> {
-  codec.from_hex(lines.replace("\n", "")) else panic("it's valid hex")
-}
 
 test "a run that the first release saved goes on as it did there, and is saved alike" {
   var model = Model.restore(from_hex(after_300_sweeps))

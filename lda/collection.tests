@@ -1,7 +1,7 @@
 import random
 import /topics { Model }
 import ./options { Options }
-import ./samples
+import /tests/helpers/samples
 
 const dropping = Options { topic_count: 2, stop_words: ["the"], min_documents: 2 }
 

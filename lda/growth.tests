@@ -2,6 +2,7 @@
 // everything.
 
 import /topics { Anchor, BadAnchor, Model, Options }
+import /tests/helpers/samples { spelled }
 
 // Generated documents have few words, so that they share them.
 type Word = Size where it < 8
@@ -23,10 +24,6 @@ fn options_of(min_documents: Size, quarters: Size) -> Options {
     min_documents,
     max_document_share,
   }
-}
-
-fn spelled(documents: [Document]) -> List<List<Text>> {
-  documents.map(words => words.map(word => "w{word}"))
 }
 
 fn batch_of(step: Step) -> (List<List<Text>>, List<Anchor>) {

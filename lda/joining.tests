@@ -1,7 +1,7 @@
 // None of these tests trains a model after adding to it.
 
 import /topics { Anchor, Model, Options }
-import ./samples
+import /tests/helpers/samples
 
 const football = "goal match keeper striker"
 const baking = "bread flour dough oven"

@@ -2,7 +2,8 @@
 
 import random
 import /topics { Anchor, Model, Options }
-import ./samples
+import /tests/helpers/models { FewTopics }
+import /tests/helpers/samples { Word, spelled }
 import ./snapshot { SavedRun, Snapshot }
 import ./tally { Token }
 
@@ -65,8 +66,6 @@ fn expect_plain_shares(model: Model, word_count: Size, priors: Priors, tokens: [
   }
 }
 
-type Word = Size where it < 6
-type FewTopics = Size where 1 <= it <= 5
 type Query = List<Word> where it.size <= 12
 
 test "a document is placed as a plain version would place it" (
@@ -77,7 +76,7 @@ test "a document is placed as a plain version would place it" (
 ) {
   (alpha, beta) = each((0.02, 0.9), (3.0, 0.2))
   anchors = [Anchor { word: "w1", topic: topic_count - 1 }]
-  documents = (words + [[1, 2]]).map(document => document.map(word => "w{word}"))
+  documents = spelled(words + [[1, 2]])
   tokens = (query + [2]).map(word => "w{word}")
   expect_plain_place(documents, Options { topic_count, alpha, beta, anchors }, seed, tokens)
 }

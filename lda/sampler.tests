@@ -1,4 +1,4 @@
-import ./textbook { Textbook }
+import /tests/helpers/textbook { Textbook }
 
 type Id = Size where it < 4
 

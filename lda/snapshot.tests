@@ -1,7 +1,7 @@
 // These tests forge bytes that have the right checksum, and use whatever model they give.
 
 import /topics { Model, Options }
-import ./samples
+import /tests/helpers/samples
 
 fn expect_usable(take model: Model) {
   if model.saved_run().collection is not none { _ = model.add([["a", "new"]]) }

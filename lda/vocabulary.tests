@@ -1,5 +1,5 @@
 import ./options { Anchor, Options }
-import ./samples
+import /tests/helpers/samples { Word, spelled }
 
 const keep_all = Options { topic_count: 2 }
 
@@ -32,8 +32,6 @@ test "a word that's in just the greatest share of documents is kept" {
   expect kept(text, Options { ..keep_all, max_document_share: 0.29 }) == ["at"]
 }
 
-type Word = Size where it < 6
-
 test "a word is kept just if the options say so" (
   words: List<List<Word>>,
   min_documents: Word,
@@ -41,8 +39,7 @@ test "a word is kept just if the options say so" (
   anchored_word: Word,
 ) {
   quarters = each(0..=4)
-  documents = words.map(document => document.map(word => "w{word}"))
-  vocabulary = Vocabulary.choose(documents, Rules {
+  vocabulary = Vocabulary.choose(spelled(words), Rules {
     topic_count: 1,
     anchors: [Anchor { word: "w{anchored_word}", topic: 0 }],
     stop_words: ["w{stop_word}"],

@@ -3,15 +3,10 @@
 
 import random
 import topics { Anchor, Model, Options }
+import /tests/helpers/shuffling { shuffled }
 
 fn theme(name: Str, word_count: Size, length: Size, edit rng: random.Rng) -> List<List<Text>> {
   List.filled_by(200, _ => List.filled_by(length, _ => "{name}{rng.below(word_count)}"))
-}
-
-fn shuffled(documents: [List<Text>], edit rng: random.Rng) -> List<List<Text>> {
-  var tokens = documents.flat_map(words => words)
-  rng.shuffle(edit tokens)
-  documents.map(words => tokens.split_off(tokens.size - words.size))
 }
 
 fn flags(documents: [List<Text>], seed: Int) -> List<Bool> {

@@ -2,16 +2,10 @@
 
 import random
 import topics { Anchor, BadAnchor, Blend, Model, Options }
-import /lda/samples
-
-const two_topics = Options { topic_count: 2 }
+import /tests/helpers/models { main_topic, model_of, two_topics }
+import /tests/helpers/samples
 
 fn anchor(word: Str, topic: Size) -> Anchor { Anchor { word, topic } }
-
-// A test that calls this runs with several seeds.
-fn model_of(text: Str, options: Options) -> Model {
-  Model.new(samples.documents(text), options, random.new(each(1..=5)))
-}
 
 fn document_counts(model: Model) -> List<List<Size>> {
   List.filled_by(model.document_count(), document => copy model.counts_of_document(document))
@@ -121,7 +115,7 @@ test "a late anchor doesn't draw its theme, as it does in a new model, but can h
   options = Options { topic_count: 3 }
   var model = Model.new(samples.themed_documents(), options, random.new(seed))
   model.train(100)
-  home = model.counts_of_document(0).find_max_by(count => count) else panic("there are topics")
+  home = main_topic(model, 0)
   away = (home + 1) % 3
 
   for topic in [home, away] {

@@ -2,6 +2,7 @@
 
 import random
 import topics { Anchor, Model, Options, Topic }
+import /tests/helpers/shuffling { shuffled }
 
 type ThemeCount = Size where 2 <= it <= 4
 type LongCount = Size where it <= 100
@@ -43,10 +44,7 @@ test "shuffled text is flagged, however many long documents there are" (
 ) {
   var rng = random.new(seed)
   documents = themed(themes, long, edit rng)
-  var tokens = documents.flat_map(words => words)
-  rng.shuffle(edit tokens)
-  shuffled = documents.map(words => tokens.split_off(tokens.size - words.size))
-  for topic in topics_of(shuffled, themes) {
+  for topic in topics_of(shuffled(documents, edit rng), themes) {
     // Rare words meet only a few times, so luck can take them over the threshold.
     expect topic.is_incoherent or topic.words.any(entry => entry.count < 20)
   }

@@ -2,15 +2,8 @@
 
 import random
 import topics { Anchor, BadMerge, Match, Model, Options }
-import /lda/samples
-
-const two_topics = Options { topic_count: 2 }
-const three_topics = Options { topic_count: 3 }
-
-// A test that calls this runs with several seeds.
-fn model_of(text: Str, options: Options) -> Model {
-  Model.new(samples.documents(text), options, random.new(each(1..=5)))
-}
+import /tests/helpers/models { main_topic, model_of, three_topics, two_topics }
+import /tests/helpers/samples
 
 test "a merge empties the first topic, and every call goes by the new counts" {
   var model = model_of("a b | c d | a c", two_topics)
@@ -110,10 +103,6 @@ test "a topic with an anchor isn't merged into another, but can take one in" {
   expect model.counts() == [0, 4] and model.anchor_of("b") == 1
   expect "{BadMerge.anchored(anchors[0])}"
     == `can't merge topic 1 into another: "c" is anchored to it`
-}
-
-fn main_topic(model: Model, document: Size) -> Size {
-  model.counts_of_document(document).find_max_by(count => count) else panic("there are topics")
 }
 
 test "two themes that are merged are one to a topic's words, its coherence, placing and a search" {

@@ -1,8 +1,9 @@
 // Places words that a nearly empty topic has, as a user would.
 
 import random
-import topics { Anchor, Blend, Model, Options }
-import /lda/samples
+import topics { Anchor, Model, Options }
+import /tests/helpers/models { placed }
+import /tests/helpers/samples
 
 // Topic 1 has bread twice, rye once, and one of the ten tokens of cup.
 fn goal_and_bread(goals: Size) -> Model {
@@ -12,10 +13,6 @@ fn goal_and_bread(goals: Size) -> Model {
   _ = model.add(samples.documents("goal" + " cup".repeat(9) + " | bread cup rye"))
   expect model.counts() == [goals + 10, 4] and model.counts_of_word("cup") == [9, 1]
   model
-}
-
-fn placed(model: Model, word: Str) -> Blend {
-  model.place([word]) else panic("the model has the word")
 }
 
 test "a nearly empty topic doesn't capture a search, but keeps the words that only it has" {

@@ -1,9 +1,8 @@
 // Tries topic counts around the limit, as a user would.
 
-import codec
 import random
 import topics { Anchor, Model, Options, TopicCount }
-import /lda/samples
+import /tests/helpers/samples { from_hex }
 
 test "a topic count is from 1 to 10,000" {
   for count in [1, 10_000] { expect TopicCount.of(count) == count }
@@ -27,20 +26,16 @@ const over_the_limit = """
   00f03f6063416141624163
   """
 
-fn saved_bytes() -> List<u8> {
-  codec.from_hex(over_the_limit.replace("\n", "")) else panic("it's valid hex")
-}
-
 test "a saved run that has more topics still restores, and can be added to and trained" {
-  var model = Model.restore(saved_bytes())
-  expect model.save() == saved_bytes()
+  var model = Model.restore(from_hex(over_the_limit))
+  expect model.save() == from_hex(over_the_limit)
   expect model.add([["a", "d"]]) == 2
   model.train(1)
   expect model.topic_count() == 10_001 and model.token_count() == 5
 }
 
 test "every call works on a saved run that has more topics, even with the last of them" {
-  var model = Model.restore(saved_bytes())
+  var model = Model.restore(from_hex(over_the_limit))
   expect model.add(anchors: [Anchor { word: "c", topic: 10_001 }]) fails _
   _ = model.add([["c", "d"]], [Anchor { word: "c", topic: 10_000 }])
   for word in ["a", "b"] {

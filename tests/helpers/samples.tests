@@ -1,5 +1,6 @@
-// Documents for the other tests to use.
+// Documents and bytes for the tests to use.
 
+import codec
 import random
 
 pub fn tokens(line: Str) -> List<Text> { line.words().map(word => copy word) }
@@ -14,4 +15,16 @@ pub const themes: List<Text> = ["sea", "sky", "soil"]
 pub fn themed_documents() -> List<List<Text>> {
   var rng = random.new(0)
   List.filled_by(30, document => List.filled_by(20, _ => "{themes[document % 3]}{rng.below(12)}"))
+}
+
+// Generated documents have few words, so that they share them.
+pub type Word = Size where it < 6
+
+// Turns generated documents into words such as w0 and w5.
+pub fn spelled<Number: Shown>(documents: [List<Number>]) -> List<List<Text>> {
+  documents.map(words => words.map(word => "w{word}"))
+}
+
+pub fn from_hex(lines: Str) -> List<u8> {
+  codec.from_hex(lines.replace("\n", "")) else panic("it's valid hex")
 }

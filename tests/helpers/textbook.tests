@@ -2,7 +2,7 @@
 // no code with the real one.
 
 import random
-import ./tally { Token }
+import ../../lda/tally { Token }
 
 // All that the odds depend on, apart from the tokens.
 pub data Textbook {

@@ -1,0 +1,39 @@
+// Makes models for the tests, and reads their answers.
+
+import random
+import topics { Anchor, Blend, Model, Options, TopicCount }
+import ./samples { Word, spelled }
+
+pub type FewTopics = Size where 1 <= it <= 5
+
+pub const two_topics = Options { topic_count: 2 }
+pub const three_topics = Options { topic_count: 3 }
+
+// A test that calls this runs with several seeds.
+pub fn model_of(text: Str, options: Options) -> Model {
+  Model.new(samples.documents(text), options, random.new(each(1..=5)))
+}
+
+pub fn trained(documents: [List<Text>], options: Options = three_topics, seed: Int = 1) -> Model {
+  var model = Model.new(documents, options, random.new(seed))
+  model.train(100)
+  model
+}
+
+// Makes a model of generated documents. If any has w1, that's anchored to the last topic.
+pub fn generated(words: [List<Word>], topic_count: TopicCount, seed: u8) -> Model {
+  var options = Options { topic_count, alpha: 0.4, beta: 0.2 }
+  if words.any(document => document.has(1)) {
+    options.anchors.push(Anchor { word: "w1", topic: topic_count - 1 })
+  }
+
+  Model.new(spelled(words), options, random.new(seed))
+}
+
+pub fn main_topic(model: Model, document: Size) -> Size {
+  model.counts_of_document(document).find_max_by(count => count) else panic("there are topics")
+}
+
+pub fn placed(model: Model, line: Str) -> Blend {
+  model.place(samples.tokens(line)) else panic("the model has one of the words")
+}
