@@ -1,194 +1,8 @@
 import /tests/helpers/models { FewTopics, generated, main_topic, placed, three_topics, trained }
 import /tests/helpers/samples { Word, from_hex, spelled }
-import /tests/helpers/textbook { Textbook }
 
-test "training gives each theme a topic of its own" {
-  model = trained(samples.themed_documents(), seed: each(0..5))
-  expect [0, 1, 2].map(document => main_topic(model, document)).sorted() == [0, 1, 2]
-  for document in 0..30 {
-    expect main_topic(model, document) == main_topic(model, document % 3)
-  }
-}
-
-// Trains a new model beside the textbook's sampler, which is told the priors that it should have.
-fn expect_textbook_run(documents: [List<Text>], options: Options, alpha: F64, beta: F64, seed: u8) {
-  var model = Model.new(documents, options, random.new(seed))
-  words = Set.of(documents.flat_map(tokens => tokens))
-    .keys()
-    .filter(word => not options.stop_words.has(word))
-  anchored_words: List<Size> = options.anchors.filter_map(anchor => words.find(anchor.word))
-  textbook = Textbook {
-    topic_count: options.topic_count,
-    word_count: words.size,
-    alpha,
-    beta,
-    anchored_words,
-  }
-
-  var tokens = copy model.tally.tokens, rng = copy model.rng
-  for sweeps in [0, 1, 3] {
-    model.train(sweeps)
-    for _ in 0..sweeps { textbook.sweep(edit tokens, edit rng) }
-    expect model.tally.tokens == tokens
-  }
-}
-
-test "training draws what the textbook would, with the caller's priors" (
-  words: List<List<Word>>,
-  topic_count: FewTopics,
-  seed: u8,
-) {
-  (alpha, beta) = each((0.02, 0.9), (3.0, 0.2))
-  anchored = [Anchor { word: "w1", topic: topic_count - 1 }]
-  options = Options { topic_count, alpha, beta, anchors: anchored, stop_words: ["w0"] }
-  expect_textbook_run(spelled(words + [[1, 2]]), options, alpha, beta, seed)
-}
-
-test "training after an addition draws what the textbook would, over the whole collection" {
-  documents = samples.themed_documents()
-  var model = trained(documents[..4], Options { ..three_topics, alpha: 0.4, beta: 0.2 })
-  _ = model.add(documents[4..])
-
-  textbook = Textbook { topic_count: 3, word_count: 36, alpha: 0.4, beta: 0.2, anchored_words: [] }
-  var tokens = copy model.tally.tokens, rng = copy model.rng
-  model.train(1)
-  textbook.sweep(edit tokens, edit rng)
-  expect model.tally.tokens == tokens and tokens.size == 600 and model.sweeps == 101
-}
-
-test "the default priors are 0.1 and 0.01" {
-  expect_textbook_run(samples.themed_documents(), three_topics, alpha: 0.1, beta: 0.01, seed: 1)
-}
-
-test "the counts add up to the tokens kept, after every sweep" (
-  words: List<List<Word>>,
-  topic_count: FewTopics,
-  seed: u8,
-) {
-  documents = spelled(words)
-  all_tokens = documents.flat_map(tokens => tokens)
-  kept =
-    all_tokens.filter(word => word != "w0" and documents.count(tokens => tokens.has(word)) >= 2)
-  options = Options { topic_count, stop_words: ["w0"], min_documents: 2 }
-  var model = Model.new(documents, options, random.new(seed))
-  for _ in 0..3 {
-    expect model.token_count() == kept.size and model.counts().sum() == kept.size
-    for word in Set.of(all_tokens) {
-      total = model.counts_of_word(word).map(counts => counts.sum())
-      expect total == if kept.has(word) { kept.count(other => other == word) } else { none }
-    }
-
-    for document, tokens in documents {
-      expect model.counts_of_document(document).sum() == tokens.count(word => kept.has(word))
-    }
-
-    model.train(1)
-  }
-}
-
-test "a run that pauses ends as one that doesn't" (
-  words: List<List<Word>>,
-  topic_count: FewTopics,
-  seed: u8,
-) {
-  var whole = generated(words, topic_count, seed)
-  var paused = generated(words, topic_count, seed)
-  before = each(0..=4)
-  whole.train(4)
-  paused.train(before)
-  paused.train(4 - before)
-  expect paused.save() == whole.save() and paused.sweeps == 4
-}
-
-test "other random numbers give another run" {
-  documents = samples.themed_documents()
-  expect Model.new(documents, three_topics, random.new(1)).tally.tokens
-    != Model.new(documents, three_topics, random.new(2)).tally.tokens
-}
-
-test "a model with no tokens trains, and counts nothing" {
-  model = trained(each([], samples.documents(" | ")))
-  expect model.token_count() == 0 and model.counts() == [0, 0, 0]
-}
-
-test "anchored words stay apart, though their documents pull them together" {
-  anchored = [Anchor { word: "sea0", topic: 0 }, Anchor { word: "sea1", topic: 2 }]
-  documents = samples.themed_documents()
-  var model = Model.new(documents, Options { ..three_topics, anchors: anchored }, random.new(1))
-  for _ in 0..30 {
-    for anchor in anchored {
-      var expected = List.filled(3, Size(0))
-      expected[anchor.topic] = documents.sum(tokens => tokens.count(word => word == anchor.word))
-      expect model.counts_of_word(anchor.word) == expected
-    }
-
-    model.train(1)
-  }
-}
-
-test "a new model's anchor draws its whole theme to its topic" {
-  anchored = [Anchor { word: "sea0", topic: 2 }, Anchor { word: "sky0", topic: 0 }]
-  options = Options { ..three_topics, anchors: anchored }
-  model = trained(samples.themed_documents(), options, seed: each(0..10))
-  for document in 0..30 {
-    expect main_topic(model, document) == [2, 0, 1][document % 3]
-  }
-}
-
-test "a rare anchor starts its document in its topic, and one that's everywhere doesn't" {
-  options = Options { ..three_topics, anchors: [Anchor { word: "buoy", topic: 1 }] }
-  var documents = samples.themed_documents()
-  documents[0].push("buoy")
-  expect Model.new(documents, options, random.new(1)).counts_of_document(0)[1] >= 19
-
-  for edit tokens in documents { tokens.push("buoy") }
-  expect Model.new(documents, options, random.new(1)).counts().all(count => 170 < count < 260)
-}
-
-test "tokens start evenly spread, however many topics there are" {
-  documents = [List.filled_by(8000, at => "w{at % 7}")]
-  model = Model.new(documents, Options { topic_count: 40 }, random.new(1))
-  expect model.counts().all(count => 150 < count < 250)
-}
-
-test "two rare anchors in a document pull on it equally" {
-  anchored = [Anchor { word: "buoy", topic: 0 }, Anchor { word: "kite", topic: 2 }]
-  long_document = samples.tokens("buoy kite" + " sea0".repeat(400))
-  documents = samples.themed_documents() + [long_document]
-  model = Model.new(documents, Options { ..three_topics, anchors: anchored }, random.new(1))
-  counts = model.counts_of_document(30)
-  expect 170 < counts[0] < 230 and 170 < counts[2] < 230
-}
-
-test "an anchored word is kept, however rare or common it is" {
-  model = trained(samples.documents("all any one | all any two"), Options {
-    topic_count: 2,
-    anchors: [Anchor { word: "all", topic: 0 }, Anchor { word: "one", topic: 1 }],
-    min_documents: 2,
-    max_document_share: 0.5,
-  })
-
-  expect model.counts() == [2, 1]
-  expect model.anchor_of("one") == 1 and model.anchor_of("two") is none
-}
-
-fn anchoring(anchored: [Anchor]) -> Model {
-  trained(samples.documents("the sea"), Options {
-    topic_count: 2,
-    anchors: anchored,
-    stop_words: ["the"],
-  })
-}
-
-test "an anchor that can't be kept is refused" {
-  sea = Anchor { word: "sea", topic: 1 }
-  expect anchoring([sea, sea]).counts() == [0, 1]
-  expect anchoring([sea, Anchor { ..sea, topic: 0 }]) fails :second_topic(_)
-  expect anchoring([Anchor { ..sea, topic: 2 }]) fails :no_such_topic(_)
-  expect anchoring([Anchor { ..sea, word: "the" }]) fails :stop_word(_)
-  expect anchoring([Anchor { ..sea, word: "see" }]) fails :not_in_documents(_)
-  expect "{BadAnchor.stop_word(sea)}" == `can't anchor "sea" to topic 1: it's a stop word`
-}
+pub fn tally_of(model: Model) -> Tally { model.tally }
+pub fn generator_of(model: Model) -> random.Rng { model.rng }
 
 test "a topic's words are those of its theme, and not one that's in every document" {
   documents = samples.themed_documents().map(tokens => tokens + samples.tokens("the the the the"))

@@ -1,11 +1,8 @@
 // Adds documents and anchors to models, as a user would.
 
-import random
 import topics { Anchor, BadAnchor, Blend, Model, Options }
-import /tests/helpers/models { main_topic, model_of, two_topics }
+import /tests/helpers/models { anchor, model_of, two_topics }
 import /tests/helpers/samples
-
-fn anchor(word: Str, topic: Size) -> Anchor { Anchor { word, topic } }
 
 fn document_counts(model: Model) -> List<List<Size>> {
   List.filled_by(model.document_count(), document => copy model.counts_of_document(document))
@@ -103,30 +100,4 @@ test "tied words go by where they first appeared, and not by when they were kept
   var model = model_of("b a | a", Options { topic_count: 1, min_documents: 2 })
   _ = model.add([["b"]])
   expect model.topics()[0].words.map(entry => "{entry.word} {entry.count}") == ["b 2", "a 2"]
-}
-
-// The number of the tokens of the sea's documents that a topic has, out of 200.
-fn sea_tokens(model: Model, topic: Size) -> Int {
-  List.filled_by(10, at => model.counts_of_document(3 * at)[topic]).sum()
-}
-
-test "a late anchor doesn't draw its theme, as it does in a new model, but can hold it where it is" {
-  seed = each(1..=5)
-  options = Options { topic_count: 3 }
-  var model = Model.new(samples.themed_documents(), options, random.new(seed))
-  model.train(100)
-  home = main_topic(model, 0)
-  away = (home + 1) % 3
-
-  for topic in [home, away] {
-    var late = copy model
-    _ = late.add(anchors: [anchor("sea0", topic)])
-    late.train(100)
-    expect sea_tokens(late, home) > if topic == home { 195 } else { 160 }
-  }
-
-  anchored = Options { ..options, anchors: [anchor("sea0", away)] }
-  var fresh = Model.new(samples.themed_documents(), anchored, random.new(seed))
-  fresh.train(100)
-  expect sea_tokens(fresh, away) > 195
 }

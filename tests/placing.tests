@@ -1,22 +1,19 @@
 // Places words that a nearly empty topic has, as a user would.
 
-import random
-import topics { Anchor, Model, Options }
-import /tests/helpers/models { placed }
-import /tests/helpers/samples
+import topics { Model }
+import ./helpers/models { goal_and_bread, model_of, placed }
+import ./helpers/samples
 
 // Topic 1 has bread twice, rye once, and one of the ten tokens of cup.
-fn goal_and_bread(goals: Size) -> Model {
-  anchors = [Anchor { word: "goal", topic: 0 }, Anchor { word: "bread", topic: 1 }]
-  documents = samples.documents("goal ".repeat(goals) + "| bread")
-  var model = Model.new(documents, Options { topic_count: 2, anchors }, random.new(each(1..=5)))
+fn with_small_topic(goals: Size) -> Model {
+  var model = model_of("goal ".repeat(goals) + "| bread", goal_and_bread)
   _ = model.add(samples.documents("goal" + " cup".repeat(9) + " | bread cup rye"))
   expect model.counts() == [goals + 10, 4] and model.counts_of_word("cup") == [9, 1]
   model
 }
 
 test "a nearly empty topic doesn't capture a search, but keeps the words that only it has" {
-  model = goal_and_bread(1000)
+  model = with_small_topic(1000)
   cup = placed(model, "cup")
   expect cup.shares[0] > 0.95
   expect model.search(cup, limit: 2).map(found => found.document) == [0, 2]
@@ -24,12 +21,12 @@ test "a nearly empty topic doesn't capture a search, but keeps the words that on
 }
 
 test "a topic is only nearly empty if it has under a tenth of the average" {
-  expect placed(goal_and_bread(67), "cup").shares[0] > 0.95
-  expect placed(goal_and_bread(66), "cup").shares[1].to_fixed(2) == "0.92"
+  expect placed(with_small_topic(67), "cup").shares[0] > 0.95
+  expect placed(with_small_topic(66), "cup").shares[1].to_fixed(2) == "0.92"
 }
 
 test "a nearly empty topic doesn't capture the documents that are added" {
-  var model = goal_and_bread(1000)
+  var model = with_small_topic(1000)
   _ = model.add(List.filled(100, ["cup"]))
   expect model.counts_of_word("cup") is some(counts) and counts[0] > 100
 }

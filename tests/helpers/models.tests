@@ -9,6 +9,13 @@ pub type FewTopics = Size where 1 <= it <= 5
 pub const two_topics = Options { topic_count: 2 }
 pub const three_topics = Options { topic_count: 3 }
 
+pub const goal_and_bread = Options {
+  topic_count: 2,
+  anchors: [Anchor { word: "goal", topic: 0 }, Anchor { word: "bread", topic: 1 }],
+}
+
+pub fn anchor(word: Str, topic: Size) -> Anchor { Anchor { word, topic } }
+
 // A test that calls this runs with several seeds.
 pub fn model_of(text: Str, options: Options) -> Model {
   Model.new(samples.documents(text), options, random.new(each(1..=5)))

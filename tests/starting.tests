@@ -1,18 +1,41 @@
-// None of these tests trains a model after adding to it.
+// Where tokens start, in a new model and in an addition. None of these tests trains a model after
+// adding to it.
 
+import random
 import /topics { Anchor, Model, Options }
-import /tests/helpers/samples
+import ./helpers/models { goal_and_bread, three_topics }
+import ./helpers/samples
+
+test "a rare anchor starts its document in its topic, and one that's everywhere doesn't" {
+  options = Options { ..three_topics, anchors: [Anchor { word: "buoy", topic: 1 }] }
+  var documents = samples.themed_documents()
+  documents[0].push("buoy")
+  expect Model.new(documents, options, random.new(1)).counts_of_document(0)[1] >= 19
+
+  for edit tokens in documents { tokens.push("buoy") }
+  expect Model.new(documents, options, random.new(1)).counts().all(count => 170 < count < 260)
+}
+
+test "tokens start evenly spread, however many topics there are" {
+  documents = [List.filled_by(8000, at => "w{at % 7}")]
+  model = Model.new(documents, Options { topic_count: 40 }, random.new(1))
+  expect model.counts().all(count => 150 < count < 250)
+}
+
+test "two rare anchors in a document pull on it equally" {
+  anchored = [Anchor { word: "buoy", topic: 0 }, Anchor { word: "kite", topic: 2 }]
+  long_document = samples.tokens("buoy kite" + " sea0".repeat(400))
+  documents = samples.themed_documents() + [long_document]
+  model = Model.new(documents, Options { ..three_topics, anchors: anchored }, random.new(1))
+  counts = model.counts_of_document(30)
+  expect 170 < counts[0] < 230 and 170 < counts[2] < 230
+}
 
 const football = "goal match keeper striker"
 const baking = "bread flour dough oven"
 
-const two_topics = Options {
-  topic_count: 2,
-  anchors: [Anchor { word: "goal", topic: 0 }, Anchor { word: "bread", topic: 1 }],
-}
-
 // Trains a model on 50 documents of each theme, followed by the others.
-fn trained(options: Options, others: [List<Text>] = [], seed: Int = 1) -> Model {
+fn football_and_baking(options: Options, others: [List<Text>] = [], seed: Int = 1) -> Model {
   themed = List.filled(50, samples.tokens(football)) + List.filled(50, samples.tokens(baking))
   var model = Model.new(themed + others, options, random.new(seed))
   model.train(200)
@@ -29,7 +52,7 @@ test "a new document starts in its theme's topic, with the new words that come f
 
   var successes = 0
   for seed in 1..=100 {
-    var model = trained(two_topics, seed: seed)
+    var model = football_and_baking(goal_and_bread, seed: seed)
     counts = added_counts(edit model, "rye rye flour dough oven flour dough oven flour dough")
     if counts[1] >= 9 { successes += 1 }
   }
@@ -38,7 +61,7 @@ test "a new document starts in its theme's topic, with the new words that come f
 }
 
 test "a new word follows one known word, wherever it stands, and goes to no other topic" {
-  var model = trained(Options { ..two_topics, topic_count: 10 })
+  var model = football_and_baking(Options { ..goal_and_bread, topic_count: 10 })
   expect model.counts()[2..].all(count => count < 20)
   new_words = " rye".repeat(50)
   flour: List<Size> = model.counts_of_word("flour") else panic("it's kept")
@@ -50,7 +73,7 @@ test "a new word follows one known word, wherever it stands, and goes to no othe
 }
 
 test "known words go to their own themes, and a new word is shared out as they are" {
-  var model = trained(two_topics)
+  var model = football_and_baking(goal_and_bread)
   _ = added_counts(edit model, "rye ".repeat(1000) + "keeper flour dough bread")
   expect model.counts_of_word("keeper") == [51, 0] and model.counts_of_word("flour") == [0, 51]
   expect model.counts_of_word("rye") is some(counts) and 200 < counts[0] < 300
@@ -58,7 +81,7 @@ test "known words go to their own themes, and a new word is shared out as they a
 
 test "a word of two themes starts by the words around it, unless alpha is large" {
   others = samples.documents("{football} roll | {baking} roll |".repeat(20))
-  var run = trained(two_topics, others).saved_run()
+  var run = football_and_baking(goal_and_bread, others).saved_run()
   (line, topic) = each((football, 0), (baking, 1))
   (alpha, least, most) = each((0.1, 190, 200), (1000.0, 75, 125))
   run.snapshot.priors.alpha = alpha
@@ -72,19 +95,20 @@ test "a word of two themes starts by the words around it, unless alpha is large"
 
 test "a word that comes into range goes by each document that it's in" {
   others = samples.documents("cup cup cup {football}")
-  var model = trained(Options { ..two_topics, min_documents: 2 }, others, seed: each(1..=5))
+  var model =
+    football_and_baking(Options { ..goal_and_bread, min_documents: 2 }, others, seed: each(1..=5))
   expect added_counts(edit model, "cup cup {baking}") == [0, 6]
   expect model.counts_of_document(100) == [7, 0]
 }
 
 test "a new word follows an anchor of its own batch" {
-  var model = trained(two_topics)
+  var model = football_and_baking(goal_and_bread)
   _ = model.add([samples.tokens("rye ".repeat(20) + "spelt")], [Anchor { word: "spelt", topic: 1 }])
   expect model.counts_of_word("rye") == [0, 20]
 }
 
 test "with nothing to go by, tokens start at random, and each addition draws afresh" {
-  var model = trained(Options { ..two_topics, topic_count: 4 })
+  var model = football_and_baking(Options { ..goal_and_bread, topic_count: 4 })
   first = added_counts(edit model, "rye ".repeat(800))
   second = added_counts(edit model, "spelt ".repeat(800))
   expect first != second and (first + second).all(count => 150 < count < 250)
@@ -111,7 +135,7 @@ test "one known word doesn't send a whole batch to one topic" {
 }
 
 test "new words follow the known ones if those are a quarter of the words, and not if they're fewer" {
-  model = Model.new(samples.documents("goal | bread"), two_topics, random.new(each(1..=5)))
+  model = Model.new(samples.documents("goal | bread"), goal_and_bread, random.new(each(1..=5)))
   line = "bread" + " x y z".repeat(100)
   var quarter = copy model, fifth = copy model
   expect added_counts(edit quarter, line) == [0, 301]
