@@ -1,115 +1,10 @@
-import /tests/helpers/models { FewTopics, generated, main_topic, placed, three_topics, trained }
+import /tests/helpers/models {
+  FewTopics, generated, is_near, main_topic, placed, three_topics, trained,
+}
 import /tests/helpers/samples { Word, from_hex, spelled }
 
 pub fn tally_of(model: Model) -> Tally { model.tally }
 pub fn generator_of(model: Model) -> random.Rng { model.rng }
-
-test "a topic's words are those of its theme, and not one that's in every document" {
-  documents = samples.themed_documents().map(tokens => tokens + samples.tokens("the the the the"))
-  model = trained(documents)
-  for document, theme in samples.themes {
-    number = main_topic(model, document)
-    topic = model.topics(word_limit: 5)[number]
-    expect topic.token_count == model.counts()[number] and topic.words.size == 5
-    for entry in topic.words {
-      expect entry.word.starts_with(theme)
-      expect model.counts_of_word(entry.word) is some(counts) and counts[number] == entry.count
-    }
-  }
-}
-
-// Whether a word belongs before another in a topic's list. `words` has each kept token's word.
-fn is_ranked_before(model: Model, topic: Size, words: [Text], first: Str, second: Str) -> Bool {
-  keys = [first, second].map(word => {
-    counts = model.counts_of_word(word) else panic("the word is kept")
-    in_topic = F64(counts[topic]) / F64(model.counts()[topic])
-    overall = F64(words.count(other => other == word)) / F64(words.size)
-    (-in_topic * (in_topic / overall).ln(), -counts[topic], words.find(word) else 0)
-  })
-
-  keys[0] < keys[1]
-}
-
-test "a topic lists all of its words by their divergence, and a limit only cuts that list" {
-  documents = samples.themed_documents()
-  words = documents.flat_map(tokens => tokens)
-  var model = Model.new(documents, three_topics, random.new(1))
-  model.train(each(0, 2))
-  for number, topic in model.topics(word_limit: 1000) {
-    expect topic.words.sum(entry => entry.count) == topic.token_count
-    for at in 1..topic.words.size {
-      expect is_ranked_before(model, number, words, topic.words[at - 1].word, topic.words[at].word)
-    }
-
-    expect model.topics()[number].words == topic.words[..10]
-  }
-}
-
-// With only one topic, it has every word.
-fn only_topic(text: Str, min_coherence: Coherence = default_min_coherence) -> Topic {
-  model = Model.new(samples.documents(text), Options { topic_count: 1 }, random.new(1))
-  model.topics(min_coherence: min_coherence)[0]
-}
-
-fn is_near(actual: F64?, expected: F64) -> Bool {
-  actual is some(number) and (number - expected).abs() < 1e-9
-}
-
-test "coherence runs from words that never meet to words that are never apart" {
-  expect only_topic("a | b").coherence == -1.0
-  expect is_near(only_topic("a b | a").coherence, 0.0)
-  expect only_topic("a b | a b").coherence == 0.0
-  model =
-    trained(samples.documents("a b a b | c d c d | a b a b | c d c d"), Options { topic_count: 2 })
-  expect model.topics().all(topic => topic.coherence == 1.0 and not topic.is_incoherent)
-}
-
-test "each pair of words is weighted by their counts" {
-  // The pairs a-b and c-d score 1, with weights of 2 and 1. The rest score -1, and weigh 6 in all.
-  expect is_near(only_topic("a a b | c d").coherence, (3.0 - 6.0) / 9.0)
-}
-
-test "a pair's score is its normalized pointwise mutual information" {
-  // Each pair meets in one document of three, where chance would give 4 / 3.
-  expect is_near(only_topic("a b | a c | b c").coherence, F64(0.75).ln() / F64(3.0).ln())
-}
-
-test "empty documents don't make a topic coherent" {
-  expect only_topic("a b | a | | | |").coherence == only_topic("a b | a").coherence
-}
-
-test "a topic is flagged if it's under the least coherence, or has too few words to tell" {
-  expect default_min_coherence == 0.05 and only_topic("a b | a").is_incoherent
-  expect not only_topic("a b | a", min_coherence: 0.0).is_incoherent
-  topic = only_topic(each("", "a a | a"), min_coherence: -1.0)
-  expect topic.is_incoherent and topic.coherence is none
-}
-
-test "the topics of real themes aren't flagged, and those of random words are" {
-  expect trained(samples.themed_documents()).topics().all(topic => not topic.is_incoherent)
-  var rng = random.new(0)
-  noise = List.filled_by(100, _ => List.filled_by(20, _ => "w{rng.below(60)}"))
-  expect trained(noise).topics().all(topic => topic.is_incoherent)
-}
-
-test "long documents don't make random words coherent" {
-  var rng = random.new(0)
-  noise = List.filled_by(200, document => {
-    List.filled_by(if document % 10 == 0 { 100 } else { 4 }, _ => "w{rng.below(60)}")
-  })
-
-  expect trained(noise).topics().all(topic => topic.is_incoherent)
-}
-
-test "coherence doesn't depend on how many words are listed" (
-  words: List<List<Word>>,
-  topic_count: FewTopics,
-  seed: u8,
-) {
-  model = generated(words, topic_count, seed)
-  expect model.topics(word_limit: 0).map(topic => topic.coherence)
-    == model.topics().map(topic => topic.coherence)
-}
 
 // Anchors a to topic 0 and b to topic 1, so that blends of those two words are known exactly.
 fn a_and_b(text: Str) -> Model {

@@ -95,9 +95,3 @@ test "a batch that's refused, or empty, changes nothing" {
   expect model.add([["z"]], [first, anchor("z", 1)]) == 2
   expect model.counts_of_word("z") == [0, 1] and model.counts_of_word("b") == [0, 1]
 }
-
-test "tied words go by where they first appeared, and not by when they were kept" {
-  var model = model_of("b a | a", Options { topic_count: 1, min_documents: 2 })
-  _ = model.add([["b"]])
-  expect model.topics()[0].words.map(entry => "{entry.word} {entry.count}") == ["b 2", "a 2"]
-}

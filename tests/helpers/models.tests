@@ -44,3 +44,7 @@ pub fn main_topic(model: Model, document: Size) -> Size {
 pub fn placed(model: Model, line: Str) -> Blend {
   model.place(samples.tokens(line)) else panic("the model has one of the words")
 }
+
+pub fn is_near(actual: F64?, expected: F64) -> Bool {
+  actual is some(number) and (number - expected).abs() < 1e-9
+}
