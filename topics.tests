@@ -1,182 +1,8 @@
-import /tests/helpers/models {
-  FewTopics, generated, is_near, main_topic, placed, three_topics, trained,
-}
-import /tests/helpers/samples { Word, from_hex, spelled }
+import /tests/helpers/models { FewTopics, a_and_b, generated, three_topics, trained }
+import /tests/helpers/samples { Word, from_hex }
 
 pub fn tally_of(model: Model) -> Tally { model.tally }
 pub fn generator_of(model: Model) -> random.Rng { model.rng }
-
-// Anchors a to topic 0 and b to topic 1, so that blends of those two words are known exactly.
-fn a_and_b(text: Str) -> Model {
-  anchored = [Anchor { word: "a", topic: 0 }, Anchor { word: "b", topic: 1 }]
-  trained(samples.documents(text), Options { topic_count: 2, anchors: anchored })
-}
-
-fn found_documents(matches: [Match]) -> List<Size> { matches.map(found => found.document) }
-
-test "a document's blend is each topic's share of its tokens" {
-  model = a_and_b("a b b b | | a")
-  expect model.blend(0)?.shares == [0.25, 0.75]
-  expect model.blend(1) is none
-  expect model.blend(2)?.shares == [1.0, 0.0]
-}
-
-test "a document of any length has its exact shares, and is placed with them too" (a: u8, b: u8) {
-  line = "a ".repeat(20 * Int(a) + 1) + "b ".repeat(Int(b) + 1)
-  model = a_and_b(line)
-  share_of_b = (F64(b) + 1.0) / (20.0 * F64(a) + F64(b) + 2.0)
-  for blend in [model.blend(0) else panic("it has tokens"), placed(model, line)] {
-    expect is_near(blend.shares[0], 1.0 - share_of_b) and is_near(blend.shares[1], share_of_b)
-  }
-}
-
-test "a search puts the closest first, keeps ties in order and skips empty documents" {
-  model = a_and_b("b | a b | | a a | a a a b | a")
-  only_a = Blend.of([1.0, 0.0]) else panic("the weights are valid")
-  expect found_documents(model.search(only_a)) == [3, 5, 4, 1, 0]
-  expect model.search(only_a, limit: 1) == [Match { document: 3, distance: 0.0 }]
-  expect model.search(only_a, limit: 0) == []
-}
-
-test "documents that are equally far stay in order, whatever else they're about" {
-  anchored = List.filled_by(3, topic => Anchor { word: "w{topic}", topic })
-  documents = spelled([[0], [0, 1], [0, 0, 1, 2], [1], [1, 1, 2]])
-  matches = trained(documents, Options { ..three_topics, anchors: anchored }).similar_to(0)
-  expect found_documents(matches) == [1, 2, 3, 4]
-  expect matches[2].distance == 1.0 and matches[3].distance == 1.0
-}
-
-test "a document isn't listed as similar to itself, and an empty one is similar to none" {
-  model = a_and_b("a | a a | | b")
-  expect found_documents(model.similar_to(1)) == [0, 3]
-  expect found_documents(model.similar_to(0, limit: 1)) == [1]
-  expect model.similar_to(2) == []
-}
-
-// Hellinger's distance squared, in its other form: 1 less the Bhattacharyya coefficient.
-fn plain_squared_distance(first: [Size], second: [Size]) -> F64 {
-  var overlap = 0.0
-  for topic, count in first { overlap += F64(count * second[topic]).sqrt() }
-  1.0 - overlap / F64(first.sum() * second.sum()).sqrt()
-}
-
-// Expects the `limit` least distances from a document to the candidates, each with its document.
-// Those that are equally far must have just the same distance, and stay in order.
-fn expect_closest(model: Model, matches: [Match], from: Size, candidates: [Int], limit: Size) {
-  wanted = model.counts_of_document(from)
-  squares = Map.of(candidates, document => {
-    (document, plain_squared_distance(wanted, model.counts_of_document(document)))
-  })
-
-  least = squares.values().sorted_by(square => square)
-  expect matches.size == min(limit, candidates.size)
-  expect Set.of(found_documents(matches)).size == matches.size
-  for at, found in matches {
-    expect is_near(squares.get(found.document), found.distance.powi(2))
-    expect is_near(least[at], found.distance.powi(2))
-    expect (found.distance == 1.0) == (least[at] == 1.0)
-    if at > 0 and least[at] - least[at - 1] < 1e-14 {
-      earlier = matches[at - 1]
-      expect earlier.distance == found.distance and earlier.document < found.document
-    }
-  }
-}
-
-fn expect_plain_searches(model: Model, limit: Size) {
-  filled = List
-    .filled_by(model.document_count(), document => document)
-    .filter(document => model.counts_of_document(document).sum() > 0)
-  for document in filled {
-    blend = model.blend(document) else panic("a document with tokens has a blend")
-    expect_closest(model, model.search(blend, limit), document, filled, limit)
-    others = filled.filter(other => other != document)
-    expect_closest(model, model.similar_to(document, limit), document, others, limit)
-  }
-}
-
-test "a search finds what measuring every document would" (
-  words: List<List<Word>>,
-  topic_count: FewTopics,
-  seed: u8,
-  limit: u8,
-) {
-  expect_plain_searches(generated(words, topic_count, seed), limit)
-}
-
-test "a search fills any limit that it can, and the default is ten" {
-  documents = samples.themed_documents() + [[]]
-  model = Model.new(documents, Options { topic_count: each(3, 40) }, random.new(1))
-  expect_plain_searches(model, limit: each(11, 29, 30, 1_000_000))
-  blend = model.blend(0) else panic("it has tokens")
-  expect model.search(blend).size == 10 and model.similar_to(0).size == 10
-}
-
-test "documents with the same blend are found though they share no word" {
-  pair = samples.documents("sea0 sea1 sea2 sky0 sky1 sky2 | sea3 sea4 sea5 sky3 sky4 sky5")
-  model = trained(samples.themed_documents() + pair)
-  expect found_documents(model.similar_to(30, limit: 1)) == [31]
-}
-
-test "a new document is placed among the themes of its words" {
-  model = trained(samples.themed_documents())
-  blend = placed(model, "sea1 sea2 sea2 sky7 unheard")
-  for document, share in [0.75, 0.25, 0.0] {
-    expect (blend.shares[main_topic(model, document)] - share).abs() < 0.01
-  }
-
-  expect found_documents(model.search(blend)).sorted() == List.filled_by(10, at => 3 * at)
-}
-
-test "a word of two themes is placed by the words around it" {
-  var documents = samples.themed_documents()
-  for document in 0..30 {
-    if document % 3 != 2 { documents[document].extend(samples.tokens("blue blue")) }
-  }
-
-  model = trained(documents)
-  expect placed(model, "blue sea1 sea2").shares[main_topic(model, 0)] > 0.95
-  expect placed(model, "blue sky1 sky2").shares[main_topic(model, 1)] > 0.95
-}
-
-test "a rare word is placed with its theme, and not in a topic that has no tokens" {
-  sea = samples.tokens("buoy" + " sea".repeat(40))
-  sky = samples.tokens("kite" + " sky".repeat(40))
-  anchored = [Anchor { word: "sea", topic: 0 }, Anchor { word: "sky", topic: 1 }]
-  documents = List.filled(2, sea) + List.filled(2, sky)
-  model = trained(documents, Options { ..three_topics, anchors: anchored })
-  expect model.counts() == [82, 82, 0]
-  expect placed(model, "buoy").shares[0] > 0.99
-}
-
-test "an anchored word is placed in its topic, whatever is around it" {
-  blend = placed(a_and_b("a b"), "a a a a a a a a a b")
-  expect is_near(blend.shares[0], 0.9) and is_near(blend.shares[1], 0.1)
-}
-
-test "a document with no known word has no place" {
-  expect a_and_b("a b").place(samples.tokens(each("", "c d"))) is none
-}
-
-test "placing works at the ends of the priors' range" {
-  options = Options { topic_count: 5, alpha: each(1e-50, 1e50), beta: each(1e-50, 1e50) }
-  blend = placed(trained(samples.documents("a b | b c"), options), "a c c")
-  expect is_near(blend.shares.sum(), 1.0)
-}
-
-test "placing a document changes neither the model nor the rest of its run" (
-  words: List<List<Word>>,
-  new_words: List<Word>,
-  topic_count: FewTopics,
-  seed: u8,
-) {
-  var used = generated(words, topic_count, seed), untouched = generated(words, topic_count, seed)
-  tokens = spelled([new_words])[0]
-  expect used.place(tokens) == used.place(tokens.reversed())
-  expect used.save() == untouched.save()
-  used.train(2)
-  untouched.train(2)
-  expect used.save() == untouched.save()
-}
 
 test "a run that's saved and restored ends as one that wasn't" (
   words: List<List<Word>>,

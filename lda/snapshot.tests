@@ -1,6 +1,7 @@
 // These tests forge bytes that have the right checksum, and use whatever model they give.
 
 import /topics { Model, Options }
+import /tests/helpers/models { documents_with_tokens }
 import /tests/helpers/samples
 
 fn expect_usable(take model: Model) {
@@ -9,9 +10,7 @@ fn expect_usable(take model: Model) {
   expect model.topics().sum(topic => topic.token_count) == model.token_count()
   expect Model.restore(model.save()).save() == model.save()
 
-  filled = List
-    .filled_by(model.document_count(), document => document)
-    .filter(document => model.counts_of_document(document).sum() > 0)
+  filled = documents_with_tokens(model)
   for document in filled {
     expect model.similar_to(document, filled.size).size == filled.size - 1
   }

@@ -1,7 +1,7 @@
 // Makes models for the tests, and reads their answers.
 
 import random
-import topics { Anchor, Blend, Model, Options, TopicCount }
+import topics { Anchor, Blend, Match, Model, Options, TopicCount }
 import ./samples { Word, spelled }
 
 pub type FewTopics = Size where 1 <= it <= 5
@@ -37,8 +37,20 @@ pub fn generated(words: [List<Word>], topic_count: TopicCount, seed: u8) -> Mode
   Model.new(spelled(words), options, random.new(seed))
 }
 
+// Anchors a to topic 0 and b to topic 1, so that blends of those two words are known exactly.
+pub fn a_and_b(text: Str) -> Model {
+  anchored = [Anchor { word: "a", topic: 0 }, Anchor { word: "b", topic: 1 }]
+  trained(samples.documents(text), Options { topic_count: 2, anchors: anchored })
+}
+
 pub fn main_topic(model: Model, document: Size) -> Size {
   model.counts_of_document(document).find_max_by(count => count) else panic("there are topics")
+}
+
+pub fn documents_with_tokens(model: Model) -> List<Int> {
+  List
+    .filled_by(model.document_count(), document => document)
+    .filter(document => model.counts_of_document(document).sum() > 0)
 }
 
 pub fn placed(model: Model, line: Str) -> Blend {
@@ -48,3 +60,5 @@ pub fn placed(model: Model, line: Str) -> Blend {
 pub fn is_near(actual: F64?, expected: F64) -> Bool {
   actual is some(number) and (number - expected).abs() < 1e-9
 }
+
+pub fn found_documents(matches: [Match]) -> List<Size> { matches.map(found => found.document) }
