@@ -1,0 +1,46 @@
+// Saving a run and restoring it.
+
+import random
+import topics { Anchor, Model, Options, priors_of, tally_of }
+import ./helpers/models { FewTopics, a_and_b, generated }
+import ./helpers/samples { Word }
+
+test "a run that's saved and restored ends as one that wasn't" (
+  words: List<List<Word>>,
+  topic_count: FewTopics,
+  seed: u8,
+) {
+  var whole = generated(words, topic_count, seed), paused = generated(words, topic_count, seed)
+  before = each(0..=4)
+  whole.train(4)
+  paused.train(before)
+  var resumed = Model.restore(paused.save())
+  resumed.train(4 - before)
+  expect resumed.save() == whole.save() and resumed.topics() == whole.topics()
+  expect tally_of(resumed) == tally_of(whole)
+    and priors_of(resumed) == priors_of(whole)
+    and resumed.sweeps == 4
+}
+
+// The proofs are about the source. This also tries the built code, with enough topics for vectors.
+test "a long run of many topics ends alike, though it's restored every few sweeps" {
+  anchored = [Anchor { word: "sea0", topic: 1 }]
+  options = Options { topic_count: each(2, 33, 300), anchors: anchored, stop_words: ["sky0"] }
+  documents = samples.themed_documents()[..6] + [[], samples.tokens("sky0")]
+  var whole = Model.new(documents, options, random.new(1))
+  var paused = copy whole
+  for sweeps in 0..25 {
+    paused.train(sweeps)
+    paused = Model.restore(paused.save())
+  }
+
+  whole.train(300)
+  expect tally_of(paused) == tally_of(whole) and paused.save() == whole.save()
+}
+
+test "a model with more counts than the caller allows isn't restored" {
+  // Two topics, for each of three words, one document and the whole.
+  saved = a_and_b("a b c").save()
+  expect Model.restore(saved, max_counts: 10).token_count() == 3
+  expect Model.restore(saved, max_counts: 9) fails :too_large
+}
