@@ -1,8 +1,10 @@
-// Adds documents and anchors to models, as a user would.
+// Adding documents and anchors to a model. Where the new tokens start is in starting.tests.
 
-import topics { Anchor, BadAnchor, Blend, Model, Options }
-import /tests/helpers/models { anchor, model_of, two_topics }
-import /tests/helpers/samples
+import random
+import /topics { Anchor, BadAnchor, Blend, Model, Options }
+import ./helpers/histories { Documents, Event, UnderFour, batch_of, options_of, perform }
+import ./helpers/models { anchor, model_of, two_topics }
+import ./helpers/samples { spelled }
 
 fn document_counts(model: Model) -> List<List<Size>> {
   List.filled_by(model.document_count(), document => copy model.counts_of_document(document))
@@ -94,4 +96,65 @@ test "a batch that's refused, or empty, changes nothing" {
   expect model.save() == saved
   expect model.add([["z"]], [first, anchor("z", 1)]) == 2
   expect model.counts_of_word("z") == [0, 1] and model.counts_of_word("b") == [0, 1]
+}
+
+fn without_topics(model: Model) -> List<(Size, Size)> {
+  model.saved_run().snapshot.tokens.map(token => (token.document, token.word))
+}
+
+// The document and the topic of each of a word's tokens, in order.
+fn tokens_of(model: Model, word: Str) -> List<(Size, Size)> {
+  snapshot = model.saved_run().snapshot
+  snapshot.tokens
+    .filter(token => snapshot.words[token.word] == word)
+    .map(token => (token.document, token.topic))
+}
+
+test "batches keep what a new model of them all would, and are refused just when it would be" (
+  first: Documents,
+  events: List<Event>,
+  min_documents: UnderFour,
+  quarters: UnderFour,
+) {
+  var whole = spelled(first), options = options_of(min_documents, quarters)
+  var model = Model.new(whole, options, random.new(1))
+  for event in events {
+    saved = model.save()
+    refusal = perform(edit model, event)
+    (documents, anchors) = batch_of(event)
+    joined = Options { ..options, anchors: options.anchors + anchors }
+    fresh = Model.new(whole + documents, joined, random.new(2)) catch reason {
+      expect refusal == reason and model.save() == saved
+      continue
+    }
+
+    (run, fresh_run) = (model.saved_run(), fresh.saved_run())
+    expect refusal is none and run.collection == fresh_run.collection
+    expect run.snapshot.words == fresh_run.snapshot.words
+    expect run.snapshot.anchors == fresh_run.snapshot.anchors
+    expect run.snapshot.priors == fresh_run.snapshot.priors
+    expect without_topics(model) == without_topics(fresh)
+    expect model.counts().sum() == fresh.token_count()
+    whole += documents
+    options = joined
+  }
+}
+
+test "an addition only moves the tokens of words that it anchors" (
+  first: Documents,
+  events: List<Event>,
+  min_documents: UnderFour,
+  quarters: UnderFour,
+) {
+  var model = Model.new(spelled(first), options_of(min_documents, quarters), random.new(1))
+  for event in events {
+    before = copy model
+    if perform(edit model, event) is not none or event is :train(_) | :merge(_, _) { continue }
+    expect model.sweeps == before.sweeps
+    for word in before.saved_run().snapshot.words.filter(word => model.has_word(word)) {
+      moved_to = batch_of(event).1.first_where(added => added.word == word)?.topic
+      expect tokens_of(model, word).filter(((document, _)) => document < before.document_count())
+        == tokens_of(before, word).map(((document, topic)) => (document, moved_to else topic))
+    }
+  }
 }

@@ -1,9 +1,10 @@
-// Merges topics, as a user would.
+// Merging one topic into another.
 
 import random
-import topics { Anchor, BadMerge, Match, Model, Options }
-import /tests/helpers/models { main_topic, model_of, three_topics, two_topics }
-import /tests/helpers/samples
+import /topics { Anchor, BadMerge, Match, Model, Options }
+import ./helpers/histories { Documents, Event, UnderFour, batch_of, options_of, perform }
+import ./helpers/models { main_topic, model_of, three_topics, two_topics }
+import ./helpers/samples { spelled }
 
 test "a merge empties the first topic, and every call goes by the new counts" {
   var model = model_of("a b | c d | a c", two_topics)
@@ -63,20 +64,6 @@ test "a number that's no topic is refused, and changes nothing" {
   expect "{BadMerge.no_such_topic(2)}" == "can't merge with topic 2: there's no such topic"
 }
 
-test "a merged run that's saved and restored ends as one that wasn't" {
-  var whole = model_of("a b c a | b c d | d e a", three_topics)
-  var paused = copy whole
-  whole.train(5)
-  whole.merge(2, 1)
-  whole.train(20)
-
-  paused.train(5)
-  paused.merge(2, 1)
-  paused = Model.restore(paused.save())
-  paused.train(20)
-  expect paused.save() == whole.save()
-}
-
 test "a merged model takes an addition" {
   var model = model_of("a b | a c", Options { ..two_topics, min_documents: 2 })
   model.merge(0, 1)
@@ -134,4 +121,36 @@ test "training or an addition may fill an emptied topic again" {
   }
 
   expect model.counts()[0] > 0
+}
+
+test "a merge changes nothing but the first topic's tokens, and is only refused for a reason" (
+  first: Documents,
+  events: List<Event>,
+  min_documents: UnderFour,
+  quarters: UnderFour,
+) {
+  var model = Model.new(spelled(first), options_of(min_documents, quarters), random.new(1))
+  var anchors = List<Anchor>()
+  for event in events {
+    if perform(edit model, event) is none { anchors += batch_of(event).1 }
+  }
+
+  for from in -1..=3 {
+    for into in -1..=3 {
+      var merged = copy model, expected = model.saved_run()
+      is_anchored = anchors.any(anchor => anchor.topic == from)
+      if 0 <= from < 3 and 0 <= into < 3 and (from == into or not is_anchored) {
+        merged.merge(from, into)
+        for edit token in expected.snapshot.tokens {
+          if token.topic == from { token.topic = into }
+        }
+      } else {
+        expect merged.merge(from, into) fails _
+      }
+
+      // Restoring counts the tokens afresh.
+      expect merged.save() == expected.encode()
+      expect merged.topics() == Model.restore(expected.encode()).topics()
+    }
+  }
 }

@@ -2,8 +2,9 @@
 
 import random
 import topics { Anchor, Model, Options, priors_of, tally_of }
-import ./helpers/models { FewTopics, a_and_b, generated }
-import ./helpers/samples { Word }
+import ./helpers/histories { Documents, Event, UnderFour, options_of, perform }
+import ./helpers/models { FewTopics, a_and_b, generated, model_of, three_topics }
+import ./helpers/samples { Word, spelled }
 
 test "a run that's saved and restored ends as one that wasn't" (
   words: List<List<Word>>,
@@ -36,6 +37,36 @@ test "a long run of many topics ends alike, though it's restored every few sweep
 
   whole.train(300)
   expect tally_of(paused) == tally_of(whole) and paused.save() == whole.save()
+}
+
+test "a merged run that's saved and restored ends as one that wasn't" {
+  var whole = model_of("a b c a | b c d | d e a", three_topics)
+  var paused = copy whole
+  whole.train(5)
+  whole.merge(2, 1)
+  whole.train(20)
+
+  paused.train(5)
+  paused.merge(2, 1)
+  paused = Model.restore(paused.save())
+  paused.train(20)
+  expect paused.save() == whole.save()
+}
+
+test "the same additions, merges and sweeps end alike, wherever the run is saved and restored" (
+  first: Documents,
+  events: List<(Event, Bool)>,
+  min_documents: UnderFour,
+  quarters: UnderFour,
+) {
+  var whole = Model.new(spelled(first), options_of(min_documents, quarters), random.new(1))
+  var paused = copy whole
+  for (event, is_restored) in events {
+    if is_restored { paused = Model.restore(paused.save()) }
+    expect perform(edit paused, event) == perform(edit whole, event)
+  }
+
+  expect paused.save() == whole.save() and paused.topics() == whole.topics()
 }
 
 test "a model with more counts than the caller allows isn't restored" {
