@@ -1,7 +1,7 @@
 import ./tally { Token }
 
 // Makes a tally of one document, from each word's count in each of two topics.
-fn tally_of(by_word: [[Size; 2]]) -> Tally {
+fn tally_of_counts(by_word: [[Size; 2]]) -> Tally {
   var tally = Tally.new(2, 1, List.filled(by_word.size, none))
   for word, counts in by_word {
     for topic, count in counts {
@@ -13,7 +13,7 @@ fn tally_of(by_word: [[Size; 2]]) -> Tally {
 }
 
 test "a word that's common everywhere comes after rarer ones of the topic's own" {
-  tally = tally_of([[50, 50], [2, 0], [8, 0], [0, 10]])
+  tally = tally_of_counts([[50, 50], [2, 0], [8, 0], [0, 10]])
   expect distinctive(tally, 0, 10) == [2, 1, 0]
   expect distinctive(tally, 1, 10) == [3, 0]
   expect distinctive(tally, 0, 1) == [2]
@@ -21,14 +21,14 @@ test "a word that's common everywhere comes after rarer ones of the topic's own"
 }
 
 test "a topic that has every token lists its commonest words, and an empty one lists none" {
-  tally = tally_of([[1, 0], [3, 0], [1, 0]])
+  tally = tally_of_counts([[1, 0], [3, 0], [1, 0]])
   expect distinctive(tally, 0, 10) == [1, 0, 2]
   expect distinctive(tally, 1, 10) == []
 }
 
 test "of two words with the same score, the one with more tokens comes first" {
   // One token at 4 / 9 of the word's usual rate ties with two at 2 / 3 of it.
-  expect distinctive(tally_of([[1, 2], [2, 2], [9, 0]]), 0, 10) == [2, 1, 0]
+  expect distinctive(tally_of_counts([[1, 2], [2, 2], [9, 0]]), 0, 10) == [2, 1, 0]
 }
 
 // A word's score in topic 0 is a multiple of the logarithm of this fraction: its rate there over
@@ -53,7 +53,7 @@ test "in every small collection, two words are ranked as exact arithmetic would 
   for first_elsewhere in 0..=3 {
     for second_elsewhere in 0..=6 {
       for others_elsewhere in 0..=5 {
-        tally = tally_of([
+        tally = tally_of_counts([
           [first, first_elsewhere],
           [second, second_elsewhere],
           [others, others_elsewhere],

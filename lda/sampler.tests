@@ -6,7 +6,7 @@ type Id = Size where it < 4
 type SomeTopics = Size where 1 <= it <= 40
 
 // Counts (document, word) pairs among four documents and four words. Word 3 is anchored to topic 0.
-fn tally_of(topic_count: Size, pairs: [(Id, Id)], edit rng: random.Rng) -> Tally {
+fn tally_of_pairs(topic_count: Size, pairs: [(Id, Id)], edit rng: random.Rng) -> Tally {
   var tally = Tally.new(topic_count, 4, [none, none, none, 0])
   for (document, word) in pairs {
     tally.add(Token { document, word, topic: if word == 3 { 0 } else { rng.below(topic_count) } })
@@ -24,7 +24,7 @@ test "a sweep draws the topics that the textbook's would" (
   priors = Priors { alpha, beta }
   textbook = Textbook { topic_count, word_count: 4, alpha, beta, anchored_words: [3] }
   var rng = random.new(seed)
-  var tally = tally_of(topic_count, pairs, edit rng)
+  var tally = tally_of_pairs(topic_count, pairs, edit rng)
   var plain_tokens = copy tally.tokens, plain_rng = copy rng
   for _ in 0..2 {
     sweep(edit tally, priors, edit rng)
@@ -52,7 +52,7 @@ fn joint_probability(tally: Tally, priors: Priors) -> F64 {
 test "a long run visits each assignment as often as the exact posterior says" {
   priors = Priors { alpha: 0.6, beta: 0.3 }
   var rng = random.new(1)
-  var tally = tally_of(2, [(0, 0), (0, 1), (1, 0), (1, 2), (1, 3)], edit rng)
+  var tally = tally_of_pairs(2, [(0, 0), (0, 1), (1, 0), (1, 2), (1, 3)], edit rng)
 
   // An assignment's number has a bit for the topic of each of the four free tokens.
   var exact = List<F64>()

@@ -3,7 +3,7 @@ import /tests/helpers/samples { Word, spelled }
 
 const keep_all = Options { topic_count: 2 }
 
-fn kept(text: Str, options: Options) -> List<Text> {
+fn chosen_words(text: Str, options: Options) -> List<Text> {
   Vocabulary.choose(samples.documents(text), Rules.of(options)).words
 }
 
@@ -14,22 +14,22 @@ test "words are numbered in the order that they first appear" {
 }
 
 test "words are compared exactly" {
-  expect kept("Sea sea séa", keep_all) == ["Sea", "sea", "séa"]
+  expect chosen_words("Sea sea séa", keep_all) == ["Sea", "sea", "séa"]
 }
 
 test "stop words are dropped" {
-  expect kept("the sea | the sky", Options { ..keep_all, stop_words: ["the", "of"] })
+  expect chosen_words("the sea | the sky", Options { ..keep_all, stop_words: ["the", "of"] })
     == ["sea", "sky"]
 }
 
 test "a word is rare by its documents, however often one repeats it" {
-  expect kept("a a a b | b c", Options { ..keep_all, min_documents: 2 }) == ["b"]
+  expect chosen_words("a a a b | b c", Options { ..keep_all, min_documents: 2 }) == ["b"]
 }
 
 test "a word that's in just the greatest share of documents is kept" {
   text = "at over |".repeat(29) + "over" + "|".repeat(70)
   expect samples.documents(text).size == 100
-  expect kept(text, Options { ..keep_all, max_document_share: 0.29 }) == ["at"]
+  expect chosen_words(text, Options { ..keep_all, max_document_share: 0.29 }) == ["at"]
 }
 
 test "a word is kept just if the options say so" (

@@ -3,16 +3,12 @@
 import random
 import /topics { Anchor, BadAnchor, Blend, Model, Options }
 import ./helpers/histories { Documents, Event, UnderFour, batch_of, options_of, perform }
-import ./helpers/models { anchor, model_of, two_topics }
+import ./helpers/models { anchor, document_counts, model_of, two_topics }
 import ./helpers/samples { spelled }
-
-fn document_counts(model: Model) -> List<List<Size>> {
-  List.filled_by(model.document_count(), document => copy model.counts_of_document(document))
-}
 
 fn lengths(model: Model) -> List<Int> { document_counts(model).map(counts => counts.sum()) }
 
-fn kept(model: Model, line: Str) -> Text {
+fn kept_words(model: Model, line: Str) -> Text {
   samples.tokens(line).filter(word => model.has_word(word)).join(" ")
 }
 
@@ -34,11 +30,11 @@ test "a rare word that comes into range is kept in the earlier documents too, ev
   var model = model_of("the a b b | the a c", options)
   expect model.token_count() == 2
   expect model.add(samples.documents("the b d")) == 2
-  expect kept(model, "the a b c d") == "a b" and lengths(model) == [3, 1, 1]
+  expect kept_words(model, "the a b c d") == "a b" and lengths(model) == [3, 1, 1]
 
   model = Model.restore(model.save())
   expect model.add(samples.documents("c d")) == 3
-  expect kept(model, "the a b c d") == "a b c d" and lengths(model) == [3, 2, 2, 2]
+  expect kept_words(model, "the a b c d") == "a b c d" and lengths(model) == [3, 2, 2, 2]
 }
 
 test "a word that becomes too common is dropped everywhere, and can come back" {

@@ -3,6 +3,7 @@
 import random
 import /lda/snapshot { SavedRun }
 import /topics { Anchor, Model, Options, SavedByEarlierRelease }
+import ./helpers/models { document_counts }
 import ./helpers/samples { from_hex }
 
 // The first release saved these, for "a b c a | | c d b d c |" with b anchored to topic 2 of 3.
@@ -50,8 +51,7 @@ test "a run goes as it did before there were additions, whether it's restored or
   fresh.train(25)
   restored.train(20)
   expect fresh.saved_run().snapshot == restored.saved_run().snapshot
-  expect List.filled_by(4, document => copy restored.counts_of_document(document))
-    == [[1, 1, 1], [0, 0, 0], [0, 0, 3], [0, 1, 1]]
+  expect document_counts(restored) == [[1, 1, 1], [0, 0, 0], [0, 0, 3], [0, 1, 1]]
 }
 
 test "a run that an earlier release saved refuses every addition, however often it's saved" {

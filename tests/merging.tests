@@ -3,7 +3,7 @@
 import random
 import /topics { Anchor, BadMerge, Match, Model, Options }
 import ./helpers/histories { Documents, Event, UnderFour, batch_of, options_of, perform }
-import ./helpers/models { main_topic, model_of, three_topics, two_topics }
+import ./helpers/models { document_counts, main_topic, model_of, three_topics, two_topics }
 import ./helpers/samples { spelled }
 
 test "a merge empties the first topic, and every call goes by the new counts" {
@@ -27,8 +27,7 @@ fn all_counts(model: Model) -> List<List<Size>> {
     rows.push(model.counts_of_word(word) else panic("the word is kept"))
   }
 
-  for document in 0..model.document_count() { rows.push(model.counts_of_document(document)) }
-  rows
+  rows + document_counts(model)
 }
 
 test "the second topic's counts become the sum of the two, and merging again changes nothing" {

@@ -147,7 +147,7 @@ type KnownCount = Size where it <= 5
 type NewCount = Size where 1 <= it <= 18
 type Repeats = Size where 1 <= it <= 300
 
-fn numbered(name: Str, count: Size) -> List<Text> { List.filled_by(count, at => "{name}{at}") }
+fn words_named(name: Str, count: Size) -> List<Text> { List.filled_by(count, at => "{name}{at}") }
 
 fn repeated(words: [Text], times: Size) -> List<Text> {
   words.flat_map(word => List.filled(times, word))
@@ -162,7 +162,7 @@ test "new words start at random just if under a quarter of a document's kept wor
   seed: u8,
 ) {
   (is_earlier, is_anchored, is_restored) = (each(false, true), each(false, true), each(false, true))
-  (known, new) = (numbered("known", known_count), numbered("new", new_count))
+  (known, new) = (words_named("known", known_count), words_named("new", new_count))
   document = repeated(known, repeats) + repeated(new, 1000 / new_count) + ["the", "rare"]
   anchors = if is_anchored { known.map(word => Anchor { word, topic: 1 }) } else { [] }
   options = Options { topic_count: 2, anchors, beta: 1e-50, stop_words: ["the"], min_documents: 2 }

@@ -47,6 +47,10 @@ pub fn main_topic(model: Model, document: Size) -> Size {
   model.counts_of_document(document).find_max_by(count => count) else panic("there are topics")
 }
 
+pub fn document_counts(model: Model) -> List<List<Size>> {
+  List.filled_by(model.document_count(), document => copy model.counts_of_document(document))
+}
+
 pub fn documents_with_tokens(model: Model) -> List<Int> {
   List
     .filled_by(model.document_count(), document => document)
