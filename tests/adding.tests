@@ -1,7 +1,7 @@
 // Adding documents and anchors to a model. Where the new tokens start is in starting.tests.
 
 import random
-import /topics { Anchor, BadAnchor, Blend, Model, Options }
+import /topics { Anchor, BadAnchor, Blend, Match, Model, Options }
 import ./helpers/histories { Documents, Event, UnderFour, batch_of, options_of, perform }
 import ./helpers/models { anchor, document_counts, model_of, two_topics }
 import ./helpers/samples { spelled }
@@ -70,6 +70,13 @@ test "an anchor brings back a common word, and keeps it in later additions" {
   expect model.counts_of_word("a") == [0, 2]
   _ = model.add([["a"]])
   expect model.counts_of_word("a") == [0, 3]
+}
+
+test "an anchor gives blends to the documents of a model that kept no word" {
+  var model = model_of("a b | b c", Options { ..two_topics, max_document_share: 0.0 })
+  expect model.counts() == [0, 0] and model.blend(0) is none and model.blend(1) is none
+  _ = model.add(anchors: [anchor("b", 1)])
+  expect model.counts() == [0, 2] and model.similar_to(0) == [Match { document: 1, distance: 0.0 }]
 }
 
 test "a batch that's refused, or empty, changes nothing" {

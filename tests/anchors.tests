@@ -3,7 +3,7 @@
 
 import random
 import topics { Anchor, BadAnchor, Model, Options }
-import ./helpers/models { anchor, main_topic, three_topics, trained }
+import ./helpers/models { anchor, main_topic, model_of, three_topics, trained, two_topics }
 import ./helpers/samples
 
 test "anchored words stay apart, though their documents pull them together" {
@@ -84,4 +84,23 @@ test "an anchor that can't be kept is refused" {
   expect anchoring([Anchor { ..sea, word: "the" }]) fails :stop_word(_)
   expect anchoring([Anchor { ..sea, word: "see" }]) fails :not_in_documents(_)
   expect "{BadAnchor.stop_word(sea)}" == `can't anchor "sea" to topic 1: it's a stop word`
+}
+
+test "a new model and an addition refuse an anchor in the same words" {
+  options = Options { ..two_topics, stop_words: ["the"] }
+  var model = model_of("the a", options)
+  cases: List<(List<Anchor>, Text)> = [
+    ([anchor("the", 2)], `can't anchor "the" to topic 2: there's no such topic`),
+    ([anchor("q", 0), anchor("a", 2)], `can't anchor "q" to topic 0: no document has that word`),
+    (
+      [anchor("a", 0), anchor("a", 1)],
+      `can't anchor "a" to topic 1: it's anchored to another topic too`,
+    ),
+  ]
+
+  for (anchors, message) in cases {
+    expect model.add(anchors: anchors) fails BadAnchor(reason) and "{reason}" == message
+    expect model_of("the a", Options { ..options, anchors }) fails BadAnchor(reason)
+      and "{reason}" == message
+  }
 }

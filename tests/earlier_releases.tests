@@ -1,4 +1,4 @@
-// Runs that earlier releases saved.
+// Runs that earlier releases saved, and answers that they gave, which have to stay the same.
 
 import random
 import /lda/snapshot { SavedRun }
@@ -27,6 +27,16 @@ test "a run that the first release saved goes on as it did there, and is saved a
   expect model.save() == from_hex(after_500_sweeps)
 }
 
+const every_option = Options {
+  topic_count: 3,
+  anchors: [Anchor { word: "b", topic: 2 }],
+  alpha: 0.4,
+  beta: 0.2,
+  stop_words: ["the"],
+  min_documents: 2,
+  max_document_share: 0.5,
+}
+
 // The last release without additions saved this, for the model in the test below.
 const before_additions = """
   3ad93e9f88a20d1314af2db838ab7bdeab87da3df6641f0427fbe4f81e232b1f320707e961eb0cd71f1c2a520cc17a96
@@ -35,23 +45,30 @@ const before_additions = """
   """
 
 test "a run goes as it did before there were additions, whether it's restored or made anew" {
-  options = Options {
-    topic_count: 3,
-    anchors: [Anchor { word: "b", topic: 2 }],
-    alpha: 0.4,
-    beta: 0.2,
-    stop_words: ["the"],
-    min_documents: 2,
-    max_document_share: 0.5,
-  }
-
   documents = samples.documents("the a b c a x | | c d the b d c | a d c")
-  var fresh = Model.new(documents, options, random.new(1))
+  var fresh = Model.new(documents, every_option, random.new(1))
   var restored = Model.restore(from_hex(before_additions))
   fresh.train(25)
   restored.train(20)
   expect fresh.saved_run().snapshot == restored.saved_run().snapshot
   expect document_counts(restored) == [[1, 1, 1], [0, 0, 0], [0, 0, 3], [0, 1, 1]]
+}
+
+test "a run of sweeps, an addition and a merge gives the answers and bytes that it always has" {
+  documents = samples.documents("the a b c a x | | c d the b d c | a d y | e f | e g")
+  var model = Model.new(documents, every_option, random.new(1))
+  model.train(10)
+  expect model.counts() == [1, 4, 8]
+  _ = model.add(samples.documents("x a d c | p q r s y c | p q r s | g f a"))
+  expect model.counts() == [4, 13, 17]
+  model.merge(0, 1)
+  model.train(10)
+  expect model.counts() == [6, 10, 18]
+
+  scores = model.topics().filter_map(topic => topic.coherence)
+  expect scores.map(score => score.to_fixed(6)) == ["-0.360531", "-0.524701", "-0.190782"]
+  saved = model.save()
+  expect saved.size == 334 and saved.starts_with(from_hex("1f2d577a"))
 }
 
 test "a run that an earlier release saved refuses every addition, however often it's saved" {

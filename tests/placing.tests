@@ -1,7 +1,7 @@
 // Placing a new document, including among topics that are nearly empty.
 
 import random
-import topics { Anchor, Model, Options }
+import topics { Anchor, Model, Options, TopicCount }
 import /lda/sampler { Priors }
 import /lda/snapshot { SavedRun, Snapshot }
 import /lda/tally { Token }
@@ -72,11 +72,12 @@ test "placing a document changes neither the model nor the rest of its run" (
   expect used.save() == untouched.save()
 }
 
-// Topic 1 has bread twice, rye once, and one of the ten tokens of cup.
-fn with_small_topic(goals: Size) -> Model {
-  var model = model_of("goal ".repeat(goals) + "| bread", goal_and_bread)
+// Topic 1 has bread twice, rye once, and one of the ten tokens of cup. Any later topic is empty.
+fn with_small_topic(goals: Size, topic_count: TopicCount = 2) -> Model {
+  var model = model_of("goal ".repeat(goals) + "| bread", Options { ..goal_and_bread, topic_count })
   _ = model.add(samples.documents("goal" + " cup".repeat(9) + " | bread cup rye"))
-  expect model.counts() == [goals + 10, 4] and model.counts_of_word("cup") == [9, 1]
+  spare = List.filled(topic_count - 2, Size(0))
+  expect model.counts() == [goals + 10, 4] + spare and model.counts_of_word("cup") == [9, 1] + spare
   model
 }
 
@@ -91,6 +92,11 @@ test "a nearly empty topic doesn't capture a search, but keeps the words that on
 test "a topic is only nearly empty if it has under a tenth of the average" {
   expect placed(with_small_topic(67), "cup").shares[0] > 0.95
   expect placed(with_small_topic(66), "cup").shares[1].to_fixed(2) == "0.92"
+}
+
+test "an empty topic counts toward the average" {
+  (topic_count, share) = each((3, "0.93"), (2, "0.01"))
+  expect placed(with_small_topic(67, topic_count), "cup").shares[1].to_fixed(2) == share
 }
 
 test "a nearly empty topic doesn't capture the documents that are added" {

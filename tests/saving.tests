@@ -1,9 +1,9 @@
 // Saving a run and restoring it.
 
 import random
-import topics { Anchor, Model, Options, priors_of, tally_of }
+import topics { Anchor, Model, Options, RestoreError, priors_of, tally_of }
 import ./helpers/histories { Documents, Event, UnderFour, options_of, perform }
-import ./helpers/models { FewTopics, a_and_b, generated, model_of, three_topics }
+import ./helpers/models { FewTopics, a_and_b, generated, model_of, three_topics, two_topics }
 import ./helpers/samples { Word, spelled }
 
 test "a run that's saved and restored ends as one that wasn't" (
@@ -74,4 +74,13 @@ test "a model with more counts than the caller allows isn't restored" {
   saved = a_and_b("a b c").save()
   expect Model.restore(saved, max_counts: 10).token_count() == 3
   expect Model.restore(saved, max_counts: 9) fails :too_large
+}
+
+test "a refusal to restore says why" {
+  expect Model.restore([1, 2, 3]) fails RestoreError(reason)
+    and "{reason}" == "these bytes are damaged, or aren't a saved topic model"
+
+  saved = model_of("a b | c d", two_topics).save()
+  expect Model.restore(saved, max_counts: 1) fails RestoreError(reason)
+    and "{reason}" == "the saved topic model has more counts than max_counts allows"
 }

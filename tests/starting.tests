@@ -3,7 +3,7 @@
 
 import random
 import /topics { Anchor, Model, Options }
-import ./helpers/models { goal_and_bread, three_topics }
+import ./helpers/models { anchor, goal_and_bread, model_of, three_topics, two_topics }
 import ./helpers/samples
 
 test "a rare anchor starts its document in its topic, and one that's everywhere doesn't" {
@@ -99,6 +99,29 @@ test "a word that comes into range goes by each document that it's in" {
     football_and_baking(Options { ..goal_and_bread, min_documents: 2 }, others, seed: each(1..=5))
   expect added_counts(edit model, "cup cup {baking}") == [0, 6]
   expect model.counts_of_document(100) == [7, 0]
+}
+
+test "a word that comes back has lost its topics" {
+  var model = model_of("a b | c d", Options { ..two_topics, max_document_share: 0.5 })
+  model.merge(1, 0)
+  _ = model.add(anchors: [anchor("b", 1)])
+  expect model.counts_of_document(0) == [1, 1]
+  _ = model.add([["a"]])
+  expect model.counts_of_document(0) == [0, 1]
+  _ = model.add([["e"]])
+  expect model.counts_of_document(0) == [0, 2]
+}
+
+test "the documents of one batch don't learn from each other, as those of two batches do" {
+  var together = model_of("goal | bread", goal_and_bread)
+  var apart = copy together
+  batch = samples.documents("bread rye |" + " rye".repeat(400))
+  _ = together.add(batch)
+  expect together.counts_of_document(2) == [0, 2]
+  expect together.counts_of_document(3).all(count => 150 <= count <= 250)
+
+  for document in batch { _ = apart.add([document]) }
+  expect apart.counts_of_document(3) == [0, 400]
 }
 
 test "a new word follows an anchor of its own batch" {
