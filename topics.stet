@@ -156,8 +156,8 @@ pub fn Model.new(documents: [List<Text>], options: Options, take rng: random.Rng
   anchored = anchor_rules.by_word(vocabulary, rules)
   tally = start.first_tally(documents, vocabulary, anchored, options.topic_count, edit rng)
   priors = Priors { alpha: options.alpha, beta: options.beta }
-  collection = Collection.of(documents, rules)
-  proof keeps_same_tokens(collection, documents, rules, vocabulary)
+  collection = Collection.of(documents, rules.dropping)
+  proof keeps_same_tokens(collection, documents, rules.dropping, vocabulary)
   Model { vocabulary, tally, priors, rng, collection, sweeps: 0 }
 }
 
@@ -165,7 +165,7 @@ pub fn Model.new(documents: [List<Text>], options: Options, take rng: random.Rng
 // for, and remembers the rest.
 internal spec fn Model.is_of(self, documents: [List<Text>], rules: Rules) -> Bool {
   @collection is some(collection)
-    and collection.is_of(documents, rules)
+    and collection.is_of(documents, rules.dropping)
     and @topic_count() == rules.topic_count
     and (every word: Text { @has_word(word) == is_kept(word, documents, rules) })
     and (every anchor: Anchor {
@@ -225,9 +225,7 @@ pub fn Model.add(edit self, documents: [List<Text>] = [], anchors: [Anchor] = []
     topic_count: @topic_count(),
     // The old ones come first, so that a clash is blamed on a new one.
     anchors: @anchors() + anchors,
-    stop_words: collection.stop_words,
-    min_documents: collection.min_documents,
-    max_document_share: collection.max_document_share,
+    dropping: collection.dropping(),
   }
 
   spec earlier = collection
@@ -239,7 +237,7 @@ pub fn Model.add(edit self, documents: [List<Text>] = [], anchors: [Anchor] = []
   prove every before: Input {
     every after: Input {
       if @is_of(before.documents, before.rules) and after.follows(before, documents, anchors) {
-        collection.is_of(after.documents, after.rules)
+        collection.is_of(after.documents, after.rules.dropping)
           and (every anchor: Anchor {
             rules.anchors.has(anchor) == after.rules.anchors.has(anchor)
           })
@@ -253,11 +251,11 @@ pub fn Model.add(edit self, documents: [List<Text>] = [], anchors: [Anchor] = []
       }
     }
   } by {
-    prove collection.is_of(after.documents, after.rules)
+    prove collection.is_of(after.documents, after.rules.dropping)
     prove every anchor: Anchor { rules.anchors.has(anchor) == after.rules.anchors.has(anchor) }
 
     keeps_same_words(collection, after.documents, after.rules, whole, rules)
-    keeps_same_tokens(collection, after.documents, after.rules, vocabulary)
+    keeps_same_tokens(collection, after.documents, after.rules.dropping, vocabulary)
   }
 
   anchored = anchor_rules.by_word(vocabulary, rules)

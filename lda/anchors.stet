@@ -29,7 +29,7 @@ pub fn by_word(vocabulary: Vocabulary, rules: Rules) -> List<Size?> fails BadAnc
   // Anchors are only refused for a reason.
   claim succeeds == every anchor in rules.anchors {
     anchor.topic < rules.topic_count
-      and not rules.stop_words.has(anchor.word)
+      and not rules.dropping.stop_words.has(anchor.word)
       and vocabulary.has(anchor.word)
       and every other in rules.anchors { other.word != anchor.word or other.topic == anchor.topic }
   }
@@ -57,7 +57,7 @@ pub fn by_word(vocabulary: Vocabulary, rules: Rules) -> List<Size?> fails BadAnc
     }
 
     if anchor.topic >= rules.topic_count { fail :no_such_topic(anchor) }
-    if rules.stop_words.has(anchor.word) { fail :stop_word(anchor) }
+    if rules.dropping.stop_words.has(anchor.word) { fail :stop_word(anchor) }
     word = vocabulary.id_of(anchor.word) else fail :not_in_documents(anchor)
     if topics[word] is some(first) and first != anchor.topic { fail :second_topic(anchor) }
     topics[word] = anchor.topic

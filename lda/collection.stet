@@ -4,14 +4,16 @@
 part proofs/collection
 
 import bytes { Bytes }
-import ./options { Rules, Share }
+import ./options { Dropping, Rules, Share }
 import ./tally { Tally }
 import ./vocabulary { Vocabulary, is_kept, words_decide_lookups }
 
 pub type Collection {
-  pub readonly stop_words: List<Text>,
-  pub readonly min_documents: Size,
-  pub readonly max_document_share: Share,
+  // These three are a Dropping. The saved form has them one by one, and nesting them would change
+  // it.
+  stop_words: List<Text>,
+  min_documents: Size,
+  max_document_share: Share,
   words: List<Text>,
   // Each document's tokens, as positions in `words`.
   documents: List<List<Size>>,
@@ -30,17 +32,13 @@ pub spec fn Collection.words_in(self, document: Int) -> [Text] {
   @documents[document].map(word => @words[word])
 }
 
-// Whether it remembers just these documents and rules.
-pub spec fn Collection.is_of(self, documents: [List<Text>], rules: Rules) -> Bool {
-  @has_rules_of(rules) and @size() == documents.size and every document, tokens in documents {
-    @words_in(document) == tokens.filter(word => not @stop_words.has(word))
-  }
-}
-
-pub spec fn Collection.has_rules_of(self, rules: Rules) -> Bool {
-  @stop_words == rules.stop_words
-    and @min_documents == rules.min_documents
-    and identical(@max_document_share, rules.max_document_share)
+// Whether it remembers just these documents, and these rules for dropping words.
+pub spec fn Collection.is_of(self, documents: [List<Text>], dropping: Dropping) -> Bool {
+  identical(@dropping(), dropping)
+    and @size() == documents.size
+    and every document, tokens in documents {
+      @words_in(document) == tokens.filter(word => not @stop_words.has(word))
+    }
 }
 
 // Whether a tally has these documents, each with just its words that are in the vocabulary.
@@ -50,19 +48,25 @@ pub spec fn Collection.explains(self, vocabulary: Vocabulary, tally: Tally) -> B
   }
 }
 
-pub fn Collection.of(documents: [List<Text>], rules: Rules) -> Collection {
-  claim result.is_of(documents, rules)
+pub fn Collection.of(documents: [List<Text>], dropping: Dropping) -> Collection {
+  claim result.is_of(documents, dropping)
 
+  Dropping { stop_words, min_documents, max_document_share } = dropping
   var collection = Collection {
-    stop_words: rules.stop_words,
-    min_documents: rules.min_documents,
-    max_document_share: rules.max_document_share,
+    stop_words,
+    min_documents,
+    max_document_share,
     words: [],
     documents: [],
   }
 
   collection.add(documents)
   collection
+}
+
+pub fn Collection.dropping(self) -> Dropping {
+  Collection { stop_words, min_documents, max_document_share, .. } = self
+  Dropping { stop_words, min_documents, max_document_share }
 }
 
 pub fn Collection.add(edit self, documents: [List<Text>]) {

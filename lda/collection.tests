@@ -1,9 +1,8 @@
-import ./options { Options }
 import /tests/helpers/samples
 
 test "a collection has its documents' words in order, however rare, but no stop word" {
-  options = Options { topic_count: 2, stop_words: ["the"], min_documents: 2 }
-  collection = Collection.of(samples.documents("b the a b | | the | a c"), Rules.of(options))
+  dropping = Dropping { stop_words: ["the"], min_documents: 2, max_document_share: 1.0 }
+  collection = Collection.of(samples.documents("b the a b | | the | a c"), dropping)
   expect collection.spelled() == samples.documents("b a b | | | a c")
   expect collection.words == ["b", "a", "c"]
 }

@@ -30,30 +30,26 @@ pub data Options {
   max_document_share: Share = 1.0,
 }
 
+// The options that drop words. They stay the same for a model's whole life.
+pub data Dropping { stop_words: List<Text>, min_documents: Size, max_document_share: Share }
+
 // The options that decide which words and anchors a model keeps. A restored run may have more
 // topics than Options allows.
-pub data Rules {
-  topic_count: Size,
-  anchors: List<Anchor>,
-  stop_words: List<Text>,
-  min_documents: Size,
-  max_document_share: Share,
-}
+pub data Rules { topic_count: Size, anchors: List<Anchor>, dropping: Dropping }
 
 pub fn Rules.of(options: Options) -> Rules {
   // The claims about what a model keeps go by its rules, so they rest on this.
   claim result.topic_count == options.topic_count
     and result.anchors == options.anchors
-    and result.stop_words == options.stop_words
-    and result.min_documents == options.min_documents
-    and identical(result.max_document_share, options.max_document_share)
+    and result.dropping.stop_words == options.stop_words
+    and result.dropping.min_documents == options.min_documents
+    and identical(result.dropping.max_document_share, options.max_document_share)
 
+  Options { topic_count, anchors, stop_words, min_documents, max_document_share, .. } = options
   Rules {
-    topic_count: options.topic_count,
-    anchors: options.anchors,
-    stop_words: options.stop_words,
-    min_documents: options.min_documents,
-    max_document_share: options.max_document_share,
+    topic_count,
+    anchors,
+    dropping: Dropping { stop_words, min_documents, max_document_share },
   }
 }
 
@@ -70,7 +66,7 @@ pub spec fn Input.follows(self, before: Input, documents: [List<Text>], anchors:
 pub spec fn Input.has_sound_anchors(self) -> Bool {
   every anchor in @rules.anchors {
     anchor.topic < @rules.topic_count
-      and not @rules.stop_words.has(anchor.word)
+      and not @rules.dropping.stop_words.has(anchor.word)
       and @documents.any(tokens => tokens.has(anchor.word))
       and every other in @rules.anchors { other.word != anchor.word or other.topic == anchor.topic }
   }

@@ -1,6 +1,6 @@
 // Chooses the words that a model keeps, and numbers them.
 
-import ./options { Rules }
+import ./options { Dropping, Rules }
 
 pub type Vocabulary { pub readonly words: List<Text>, ids: Map<Text, Size> }
   // A word's id is its position in `words`.
@@ -68,7 +68,7 @@ pub fn Vocabulary.ids_of(self, tokens: [Text]) -> List<Size> {
 pub fn Vocabulary.choose(documents: [List<Text>], rules: Rules) -> Vocabulary {
   claim every word: Text { result.has(word) == is_kept(word, documents, rules) }
 
-  stop_words = Set.of(rules.stop_words)
+  stop_words = Set.of(rules.dropping.stop_words)
   anchored = Set.of(rules.anchors.map(anchor => anchor.word))
   var kept = List<Text>()
   frequencies = document_frequencies(documents)
@@ -78,7 +78,9 @@ pub fn Vocabulary.choose(documents: [List<Text>], rules: Rules) -> Vocabulary {
     }
 
     if stop_words.has(word) { continue }
-    if anchored.has(word) or is_in_range(frequency, documents.size, rules) { kept.push(word) }
+    if anchored.has(word) or is_in_range(frequency, documents.size, rules.dropping) {
+      kept.push(word)
+    }
   }
 
   Vocabulary.of(kept)
@@ -88,17 +90,17 @@ pub fn Vocabulary.choose(documents: [List<Text>], rules: Rules) -> Vocabulary {
 pub spec fn is_kept(word: Text, documents: [List<Text>], rules: Rules) -> Bool {
   frequency = documents.count(tokens => tokens.has(word))
   frequency > 0
-    and not rules.stop_words.has(word)
+    and not rules.dropping.stop_words.has(word)
     and (rules.anchors.any(anchor => anchor.word == word)
-      or (frequency >= rules.min_documents
-        and F64(frequency) / F64(documents.size) <= rules.max_document_share))
+      or (frequency >= rules.dropping.min_documents
+        and F64(frequency) / F64(documents.size) <= rules.dropping.max_document_share))
 }
 
 // Whether a word that's in `frequency` documents is neither too rare nor too common.
-fn is_in_range(frequency: Int, document_count: Size, rules: Rules) -> Bool {
+fn is_in_range(frequency: Int, document_count: Size, dropping: Dropping) -> Bool {
   // Multiplying the share instead would drop a word that's just at it, as 0.29 * 100 is under 29.
   share = F64(frequency) / F64(document_count)
-  frequency >= rules.min_documents and share <= rules.max_document_share
+  frequency >= dropping.min_documents and share <= dropping.max_document_share
 }
 
 // Counts the documents that each word is in.

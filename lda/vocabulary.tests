@@ -42,9 +42,11 @@ test "a word is kept just if the options say so" (
   vocabulary = Vocabulary.choose(spelled(words), Rules {
     topic_count: 1,
     anchors: [Anchor { word: "w{anchored_word}", topic: 0 }],
-    stop_words: ["w{stop_word}"],
-    min_documents,
-    max_document_share: F64(quarters) / 4.0,
+    dropping: Dropping {
+      stop_words: ["w{stop_word}"],
+      min_documents,
+      max_document_share: F64(quarters) / 4.0,
+    },
   })
 
   for word in 0..6 {

@@ -33,11 +33,11 @@ pub proof fn explains_alike(
 pub proof fn keeps_same_tokens(
   collection: Collection,
   documents: [List<Text>],
-  rules: Rules,
+  dropping: Dropping,
   vocabulary: Vocabulary,
 ) {
-  require collection.is_of(documents, rules)
-  require every word in rules.stop_words { not vocabulary.has(word) }
+  require collection.is_of(documents, dropping)
+  require every word in dropping.stop_words { not vocabulary.has(word) }
   claim every document, tokens in documents {
     collection.words_in(document).filter_map(word => vocabulary.id_of(word))
       == tokens.filter_map(word => vocabulary.id_of(word))
@@ -64,7 +64,8 @@ pub proof fn keeps_same_words(
   spelled: [List<Text>],
   remembered: Rules,
 ) {
-  require collection.is_of(documents, rules), collection.has_rules_of(remembered)
+  require collection.is_of(documents, rules.dropping),
+    identical(remembered.dropping, rules.dropping)
   require spelled.size == collection.size()
   require every document, tokens in spelled { tokens == collection.words_in(document) }
   require every anchor in rules.anchors { remembered.anchors.has(anchor) }
@@ -72,7 +73,7 @@ pub proof fn keeps_same_words(
   claim every word: Text {
     is_kept(word, spelled, remembered) == is_kept(word, documents, rules)
   } by {
-    if not rules.stop_words.has(word) { same_frequency(spelled, documents, word) }
+    if not rules.dropping.stop_words.has(word) { same_frequency(spelled, documents, word) }
   }
 }
 
