@@ -5,6 +5,8 @@
 
 pub module
 
+part terms, proofs/topics
+
 import random
 import system
 import ./lda/anchors as anchor_rules
@@ -161,21 +163,6 @@ pub fn Model.new(documents: [List<Text>], options: Options, take rng: random.Rng
   Model { vocabulary, tally, priors, rng, collection, sweeps: 0 }
 }
 
-// Whether the model has just the words, tokens and anchors that these documents and rules call
-// for, and remembers the rest.
-internal spec fn Model.is_of(self, documents: [List<Text>], rules: Rules) -> Bool {
-  @collection is some(collection)
-    and collection.is_of(documents, rules.dropping)
-    and @topic_count() == rules.topic_count
-    and (every word: Text { @has_word(word) == is_kept(word, documents, rules) })
-    and (every anchor: Anchor {
-      rules.anchors.has(anchor) == (@anchor_of(anchor.word) == anchor.topic)
-    })
-    and every document, tokens in documents {
-      @tally.words_in(document) == tokens.filter_map(word => @vocabulary.id_of(word))
-    }
-}
-
 // Adds a batch of documents and anchors, and returns the number of its first document. The model's
 // options then apply to the whole collection, which may keep or drop words of earlier documents.
 // A token that stays is only moved by an anchor, and a batch that's refused changes nothing.
@@ -283,12 +270,6 @@ pub fn Model.add(edit self, documents: [List<Text>] = [], anchors: [Anchor] = []
   first
 }
 
-// The topics of a word's tokens in a document, in order.
-spec fn Model.topics_of(self, document: Int, word: Text) -> [Size] {
-  id = @vocabulary.id_of(word) else return []
-  topics_of(@tally.tokens_in(document), id)
-}
-
 fn Model.anchors(self) -> List<Anchor> {
   claim every anchor: Anchor {
     result.has(anchor) == (@anchor_of(anchor.word) == anchor.topic)
@@ -384,19 +365,6 @@ fn Model.sweep(edit self) {
   sampler.sweep(edit @tally, @priors, edit @rng)
   proof same_corpus_has_same_words(@tally, old @tally)
   if @sweeps < Size.largest() { @sweeps += 1 }
-}
-
-// The model after one more sweep. It's only for the claims, and is optional since a proof can't
-// otherwise rule out a call that doesn't return.
-fn Model.swept(self) -> Model? {
-  var next = copy self
-  next.sweep()
-  next
-}
-
-internal spec fn Model.after_sweeps(self, sweeps: Int) -> Model? {
-  if sweeps <= 0 { return self }
-  (try @after_sweeps(sweeps - 1)).swept()
 }
 
 pub fn Model.topic_count(self) -> Size { @tally.by_topic.size }
@@ -517,40 +485,6 @@ pub fn Model.similar_to(self, document: Size, limit: Size = 10) -> List<Match> {
   search.closest(@tally, blend, limit, skipped: document)
 }
 
-// What a search promises its caller, about the documents other than `skipped`.
-spec fn Model.are_closest(
-  self,
-  matches: [Match],
-  wanted: Blend,
-  limit: Int,
-  skipped: Size?,
-) -> Bool {
-  matches.size <= limit
-    // Each match is a document that may be returned, with its own distance.
-    and (every found in matches {
-      found.document < @document_count()
-        and found.document != skipped
-        and @distance_to(found.document, wanted) == found.distance
-    })
-    // The closest come first, ties stay in their order, and no document comes twice.
-    and (every later in 0..matches.size {
-      every earlier in 0..later { search.comes_before(matches[earlier], matches[later]) }
-    })
-    // A document is only left out if the result is full of ones that come before it.
-    and every document in 0..@document_count() {
-      if document != skipped and @distance_to(document, wanted) is some(distance) {
-        (any found in matches { found.document == document })
-          or (matches.size == limit
-            and every found in matches { search.comes_before(found, Match { document, distance }) })
-      }
-    }
-}
-
-// The distance that a caller would work out. It's only for the claims.
-fn Model.distance_to(self, document: Size, wanted: Blend) -> Distance? {
-  wanted.distance(try @blend(document))
-}
-
 // Returns the whole run as bytes, including its place in the random numbers, and the words that
 // were dropped as rare or common.
 pub fn Model.save(self) -> List<u8> {
@@ -612,24 +546,4 @@ pub fn Model.restore(saved: [u8], max_counts: Size = system.default_decode_limit
     collection,
     sweeps: snapshot.sweeps,
   }
-}
-
-// Whether the model has no more counts than `max_counts`, and a generator that works.
-internal spec fn Model.is_restorable(self, max_counts: Int) -> Bool {
-  (@document_count() + @vocabulary.words.size + 1) * @topic_count() <= max_counts
-    and @has_working_generator()
-}
-
-spec fn Model.has_working_generator(self) -> Bool { sampler.is_working(@rng) }
-
-// A saved run leaves out nothing that a model depends on.
-internal proof fn saved_run_decides_model(first: Model, second: Model) {
-  require identical(first.saved_run(), second.saved_run())
-  claim identical(first, second)
-
-  // It leaves out the ids, which follow from the words.
-  words_decide_ids(first.vocabulary, second.vocabulary)
-
-  // The only other things that it leaves out are the counts, which follow from the tokens.
-  tokens_decide_counts(first.tally, second.tally)
 }
