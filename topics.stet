@@ -215,55 +215,17 @@ pub fn Model.add(edit self, documents: [List<Text>] = [], anchors: [Anchor] = []
     dropping: collection.dropping(),
   }
 
-  spec earlier = collection
   collection.add(documents)
   whole = collection.spelled()
   vocabulary = Vocabulary.choose(whole, rules)
-
-  // Choosing from what the model remembers is the same as choosing from all that it was given.
-  prove every before: Input {
-    every after: Input {
-      if @is_of(before.documents, before.rules) and after.follows(before, documents, anchors) {
-        collection.is_of(after.documents, after.rules.dropping)
-          and (every anchor: Anchor {
-            rules.anchors.has(anchor) == after.rules.anchors.has(anchor)
-          })
-          and (every word: Text {
-            vocabulary.has(word) == is_kept(word, after.documents, after.rules)
-          })
-          and every document, tokens in after.documents {
-            collection.words_in(document).filter_map(word => vocabulary.id_of(word))
-              == tokens.filter_map(word => vocabulary.id_of(word))
-          }
-      }
-    }
-  } by {
-    prove collection.is_of(after.documents, after.rules.dropping)
-    prove every anchor: Anchor { rules.anchors.has(anchor) == after.rules.anchors.has(anchor) }
-
-    keeps_same_words(collection, after.documents, after.rules, whole, rules)
-    keeps_same_tokens(collection, after.documents, after.rules.dropping, vocabulary)
-  }
-
+  proof chooses_as_from_all_input(self, documents, anchors, collection, whole, rules, vocabulary)
   anchored = anchor_rules.by_word(vocabulary, rules)
 
   // Nothing can be refused from here on.
   words = growth.Words { before: @vocabulary, after: vocabulary, anchors: anchored }
   ids = collection.kept_ids(vocabulary)
-
-  // An earlier document's old tokens and its new ids come from the same words, so they line up.
-  prove every document in 0..first { words.agree(@tally.words_in(document), ids[document]) } by {
-    prove earlier.words_in(document) == collection.words_in(document)
-    growth.staying_words_agree(words, collection.words_in(document))
-  }
-
-  // Only the batch brings new anchors.
-  prove every word: Text {
-    if vocabulary.id_of(word) is some(id) and not anchors.any(anchor => anchor.word == word) {
-      anchored[id] is none or anchored[id] == @anchor_of(word)
-    }
-  }
-
+  proof earlier_documents_line_up(self, collection, words, ids)
+  proof only_batch_brings_anchors(self, anchors, rules, vocabulary, anchored)
   @tally = growth.grown(@tally, ids, words, @priors, edit @rng)
   @vocabulary = vocabulary
   @collection = collection

@@ -27,26 +27,8 @@ BadAnchor is Shown {
 // Returns the topic that each word of the vocabulary is anchored to, if any.
 pub fn by_word(vocabulary: Vocabulary, rules: Rules) -> List<Size?> fails BadAnchor {
   // Anchors are only refused for a reason.
-  claim succeeds == every anchor in rules.anchors {
-    anchor.topic < rules.topic_count
-      and not rules.dropping.stop_words.has(anchor.word)
-      and vocabulary.has(anchor.word)
-      and every other in rules.anchors { other.word != anchor.word or other.topic == anchor.topic }
-  }
-
-  claim if succeeds { result.size == vocabulary.words.size }
-  claim if succeeds {
-    every anchor in rules.anchors {
-      vocabulary.id_of(anchor.word) is some(word) and result[word] == anchor.topic
-    }
-  }
-
-  // No other word is anchored.
-  claim if succeeds {
-    every word, topic in result {
-      topic is none or any anchor in rules.anchors { vocabulary.id_of(anchor.word) == word }
-    }
-  }
+  claim succeeds == can_all_be_kept(vocabulary, rules)
+  claim if succeeds { are_looked_up(result, vocabulary, rules.anchors) }
 
   var topics: List<Size?> = List.filled(vocabulary.words.size, none)
   for at, anchor in rules.anchors {
@@ -64,4 +46,24 @@ pub fn by_word(vocabulary: Vocabulary, rules: Rules) -> List<Size?> fails BadAnc
   }
 
   topics
+}
+
+pub spec fn can_all_be_kept(vocabulary: Vocabulary, rules: Rules) -> Bool {
+  every anchor in rules.anchors {
+    anchor.topic < rules.topic_count
+      and not rules.dropping.stop_words.has(anchor.word)
+      and vocabulary.has(anchor.word)
+      and every other in rules.anchors { other.word != anchor.word or other.topic == anchor.topic }
+  }
+}
+
+// Whether `topics` has each anchor's topic under its word's id, and anchors no other word.
+pub spec fn are_looked_up(topics: [Size?], vocabulary: Vocabulary, anchors: [Anchor]) -> Bool {
+  topics.size == vocabulary.words.size
+    and (every anchor in anchors {
+      vocabulary.id_of(anchor.word) is some(word) and topics[word] == anchor.topic
+    })
+    and every word, topic in topics {
+      topic is none or any anchor in anchors { vocabulary.id_of(anchor.word) == word }
+    }
 }

@@ -41,6 +41,16 @@ pub spec fn Collection.is_of(self, documents: [List<Text>], dropping: Dropping) 
     }
 }
 
+// Whether this is `earlier` followed by more documents.
+pub spec fn Collection.follows(self, earlier: Collection, documents: [List<Text>]) -> Bool {
+  identical(@dropping(), earlier.dropping())
+    and @size() == earlier.size() + documents.size
+    and (every document in 0..earlier.size() { @words_in(document) == earlier.words_in(document) })
+    and every at, tokens in documents {
+      @words_in(earlier.size() + at) == tokens.filter(word => not @stop_words.has(word))
+    }
+}
+
 // Whether a tally has these documents, each with just its words that are in the vocabulary.
 pub spec fn Collection.explains(self, vocabulary: Vocabulary, tally: Tally) -> Bool {
   @size() == tally.by_document.size and every document in 0..@size() {
@@ -70,14 +80,7 @@ pub fn Collection.dropping(self) -> Dropping {
 }
 
 pub fn Collection.add(edit self, documents: [List<Text>]) {
-  claim @size() == (old self).size() + documents.size
-  claim every document in 0..(old self).size() {
-    @words_in(document) == (old self).words_in(document)
-  }
-
-  claim every at, tokens in documents {
-    @words_in((old self).size() + at) == tokens.filter(word => not @stop_words.has(word))
-  }
+  claim @follows(old self, documents)
 
   stop_words = Set.of(@stop_words)
   var positions = Map<Text, Size>()
