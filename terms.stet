@@ -2,19 +2,23 @@
 
 part of topics
 
-// Whether the model has just the words, tokens and anchors that these documents and rules call
-// for, and remembers the rest.
+// Whether the model has just what these documents and rules call for.
 internal spec fn Model.is_of(self, documents: [List<Text>], rules: Rules) -> Bool {
+  // It remembers the documents, and the rules for dropping words, for later additions.
   @collection is some(collection)
     and collection.is_of(documents, rules.dropping)
     and @topic_count() == rules.topic_count
+    and @document_count() == documents.size
+    // It keeps just the words that the rules say to.
     and (every word: Text { @has_word(word) == is_kept(word, documents, rules) })
+    // It has every anchor that was asked for, and no other.
     and (every anchor: Anchor {
       rules.anchors.has(anchor) == (@anchor_of(anchor.word) == anchor.topic)
     })
-    and every document, tokens in documents {
+    // Each document holds its own kept words, in order.
+    and (every document, tokens in documents {
       @tally.words_in(document) == tokens.filter_map(word => @vocabulary.id_of(word))
-    }
+    })
 }
 
 // The topics of a word's tokens in a document, in order.

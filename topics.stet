@@ -98,60 +98,23 @@ pub type Model {
 pub fn Model.new(documents: [List<Text>], options: Options, take rng: random.Rng) -> Model
     fails BadAnchor {
   // It only fails for an anchor that can't be kept.
-  claim succeeds == every anchor in options.anchors {
-    anchor.topic < options.topic_count
-      and not options.stop_words.has(anchor.word)
-      and documents.any(tokens => tokens.has(anchor.word))
-      and every other in options.anchors {
-        other.word != anchor.word or other.topic == anchor.topic
-      }
-  }
+  claim succeeds == Rules.of(options).has_sound_anchors(documents)
 
-  claim if succeeds {
-    result.topic_count() == options.topic_count and result.document_count() == documents.size
-  }
-
-  // No options can ask for more topics than this, each of which takes memory.
-  claim if succeeds { result.topic_count() <= 10_000 }
-
-  // It keeps just the words that the options say to.
-  claim if succeeds {
-    every word: Text {
-      result.has_word(word) == is_kept(word, documents, Rules.of(options))
-    }
-  }
+  // It has just the topics, documents, words, tokens and anchors that were asked for.
+  claim if succeeds { result.is_of(documents, Rules.of(options)) }
 
   // Every token of a word that's kept is counted.
   claim if succeeds {
     result.token_count() == documents.sum(tokens => tokens.count(word => result.has_word(word)))
   }
 
-  // Each document holds its own kept words, in order.
-  claim if succeeds {
-    every document, tokens in documents {
-      result.tally.words_in(document) == tokens.filter_map(word => result.vocabulary.id_of(word))
-    }
-  }
-
-  // The model has every anchor that was asked for.
-  claim if succeeds {
-    every anchor in options.anchors { result.anchor_of(anchor.word) == anchor.topic }
-  }
-
-  // It has no other anchor.
-  claim if succeeds {
-    every word in result.vocabulary.words {
-      result.anchor_of(word) is none or options.anchors.any(anchor => anchor.word == word)
-    }
-  }
+  // No options can ask for more topics than this, each of which takes memory.
+  claim if succeeds { result.topic_count() <= 10_000 }
 
   // The model has the caller's priors.
   claim if succeeds {
     result.priors.alpha == options.alpha and result.priors.beta == options.beta
   }
-
-  // This sums up what it keeps, for the claims about additions to start from.
-  claim if succeeds { result.is_of(documents, Rules.of(options)) }
 
   rules = Rules.of(options)
   vocabulary = Vocabulary.choose(documents, rules)
@@ -187,7 +150,7 @@ pub fn Model.add(edit self, documents: [List<Text>] = [], anchors: [Anchor] = []
     every after: Input {
       if (old self).is_of(before.documents, before.rules)
           and after.follows(before, documents, anchors) {
-        succeeds == after.has_sound_anchors()
+        succeeds == after.rules.has_sound_anchors(after.documents)
           and if succeeds { @is_of(after.documents, after.rules) }
       }
     }

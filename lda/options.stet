@@ -53,6 +53,16 @@ pub fn Rules.of(options: Options) -> Rules {
   }
 }
 
+// Whether a model of these documents can keep every anchor.
+pub spec fn Rules.has_sound_anchors(self, documents: [List<Text>]) -> Bool {
+  every anchor in @anchors {
+    anchor.topic < @topic_count
+      and not @dropping.stop_words.has(anchor.word)
+      and documents.any(tokens => tokens.has(anchor.word))
+      and every other in @anchors { other.word != anchor.word or other.topic == anchor.topic }
+  }
+}
+
 // All that a model has been given, with every anchor in the rules. It's only for the claims.
 pub data Input { documents: List<List<Text>>, rules: Rules }
 
@@ -61,13 +71,4 @@ pub spec fn Input.follows(self, before: Input, documents: [List<Text>], anchors:
   @documents == before.documents + documents
     and @rules.anchors == before.rules.anchors + anchors
     and identical(@rules, Rules { ..before.rules, anchors: @rules.anchors })
-}
-
-pub spec fn Input.has_sound_anchors(self) -> Bool {
-  every anchor in @rules.anchors {
-    anchor.topic < @rules.topic_count
-      and not @rules.dropping.stop_words.has(anchor.word)
-      and @documents.any(tokens => tokens.has(anchor.word))
-      and every other in @rules.anchors { other.word != anchor.word or other.topic == anchor.topic }
-  }
 }

@@ -33,7 +33,8 @@ proof fn chooses_as_from_all_input(
           and (every anchor: Anchor {
             rules.anchors.has(anchor) == after.rules.anchors.has(anchor)
           })
-          and anchor_rules.can_all_be_kept(vocabulary, rules) == after.has_sound_anchors()
+          and anchor_rules.can_all_be_kept(vocabulary, rules)
+            == after.rules.has_sound_anchors(after.documents)
           and (every word: Text {
             vocabulary.has(word) == is_kept(word, after.documents, after.rules)
           })
