@@ -13,6 +13,9 @@ import ./tally { Tally }
 const settled_share = 1e-9
 const max_rounds = 1000
 
+// A topic is nearly empty if the average topic has over this many times its tokens.
+const nearly_empty_ratio = 10
+
 // One word of the document: its number of tokens, and how likely each topic is to produce it.
 data Evidence { count: F64, likelihoods: List<F64> }
 
@@ -54,13 +57,18 @@ pub fn likelihoods_of(tally: Tally, priors: Priors, word: Size) -> List<F64> {
   largest = tally.by_topic.max() else panic("a model has a topic")
   from_prior = priors.beta / (F64(largest) + total_prior)
 
-  // A topic is nearly empty if it has under a tenth of the average topic's tokens. It then counts
-  // as the largest, since one stray token would be a large share of it.
-  tenth_of_average = tally.tokens.size.ceil_div(10 * tally.by_topic.size)
+  // A nearly empty topic counts as the largest, since one stray token would be a large share of it.
+  limit = nearly_empty_limit(tally)
   List.filled_by(tally.by_topic.size, topic => {
-    size = if tally.by_topic[topic] < tenth_of_average { largest } else { tally.by_topic[topic] }
+    size = if tally.by_topic[topic] < limit { largest } else { tally.by_topic[topic] }
     F64(tally.by_word[word][topic]) / (F64(size) + total_prior) + from_prior
   })
+}
+
+// A topic with fewer tokens than this is nearly empty. It's rounded up because sizes are whole: if
+// the exact limit is 4.05, a topic of 4 is under it, and has to be under this one too.
+fn nearly_empty_limit(tally: Tally) -> Size {
+  tally.tokens.size.ceil_div(nearly_empty_ratio * tally.by_topic.size)
 }
 
 // Returns how many of the tokens each topic would expect, given the document's leaning to each.
