@@ -37,11 +37,8 @@ pub type Baseline {
 pub type Scatter { found: List<F64>, chances: List<F64> }
 
 pub fn Baseline.of(tally: Tally) -> Baseline {
-  var tokens_in = List.filled(tally.by_document.size, List<Size>())
-  for token in tally.tokens { tokens_in[token.document].push(token.word) }
-
   var lengths = List<Size>(), frequencies = List.filled(tally.by_word.size, Size(0))
-  for tokens in tokens_in {
+  for tokens in tally.group_by_document(token => token.word) {
     different = Set.of(tokens)
     lengths.push(different.size)
     for word in different { frequencies[word] += 1 }

@@ -159,14 +159,5 @@ pub fn Collection.matches(self, vocabulary: Vocabulary, tally: Tally) -> Bool {
   // The sizes come first, since a few forged bytes can give a tally any number of documents.
   if @documents.size != tally.by_document.size { return false }
 
-  var found = List.filled(@documents.size, List<Size>())
-  for at, token in tally.tokens {
-    invariant every document, ids in found {
-      ids == tally.tokens[..at].filter(each => each.document == document).map(each => each.word)
-    }
-
-    found[token.document].push(token.word)
-  }
-
-  found == @kept_ids(vocabulary)
+  tally.group_by_document(token => token.word) == @kept_ids(vocabulary)
 }

@@ -60,7 +60,7 @@ pub fn grown(
   }
 
   learned = staying_tokens(earlier, words)
-  staying = learned.tokens_by_document()
+  staying = learned.group_by_document(token => token)
   was_kept = words.after.words.map(word => words.before.has(word))
 
   var tally = Tally.new(earlier.by_topic.size, documents.size, words.anchors)

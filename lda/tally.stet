@@ -81,18 +81,22 @@ pub fn Tally.add(edit self, token: Token) {
   @by_document[token.document][token.topic] += 1
 }
 
-// Each document's tokens, in order.
-pub fn Tally.tokens_by_document(self) -> List<List<Token>> {
+// For each document, the part that's wanted of each of its tokens, in order. Grouping whole tokens
+// takes three times the memory, where a caller only needs their words.
+pub fn Tally.group_by_document<Part: Plain>(
+  self,
+  part_of: pure fn(Token) -> Part,
+) -> List<List<Part>> {
   claim result.size == @by_document.size
-  claim every document, group in result { group == @tokens_in(document) }
+  claim every document, group in result { identical(group, @tokens_in(document).map(part_of)) }
 
-  var groups = List.filled(@by_document.size, List<Token>())
+  var groups = List.filled(@by_document.size, List<Part>())
   for at, token in @tokens {
     invariant every document, group in groups {
-      group == @tokens[..at].filter(each => each.document == document)
+      identical(group, @tokens[..at].filter(each => each.document == document).map(part_of))
     }
 
-    groups[token.document].push(token)
+    groups[token.document].push(part_of(token))
   }
 
   groups
