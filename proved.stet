@@ -15,6 +15,31 @@ pub fn save_and_restore(model: Model, max_counts: Size) -> Model fails RestoreEr
   restored
 }
 
+// What can happen to a model.
+pub type Step =
+  | train(Size)
+  | add(List<List<Text>>, List<Anchor>)
+  | merge(Int, Int)
+  | place(List<Text>)
+  | save_and_restore
+
+// Makes a step's call, and returns false if that's an addition or a merge that's refused.
+fn take_step(edit model: Model, step: Step, max_counts: Size) -> Bool fails RestoreError {
+  match step {
+    :train(sweeps) => model.train(sweeps)
+    :add(documents, anchors) => _ = model.add(documents, anchors) catch _ { return false }
+    :merge(from, into) => model.merge(from, into) catch _ { return false }
+    :place(tokens) => _ = model.place(tokens)
+    :save_and_restore => model = save_and_restore(model, max_counts)
+  }
+
+  true
+}
+
+fn sweeps_in(step: Step) -> Size {
+  if step is :train(sweeps) { sweeps } else { 0 }
+}
+
 // Trains a copy of the model without a pause.
 fn trained_at_once(model: Model, sweeps: Size) -> Model {
   claim identical(model.after_sweeps(sweeps), result)
@@ -24,18 +49,10 @@ fn trained_at_once(model: Model, sweeps: Size) -> Model {
   whole
 }
 
-pub type Step = train(Size) | save_and_restore | place(List<Text>)
-
-fn sweeps_in(step: Step) -> Size {
-  match step {
-    :train(sweeps) => sweeps
-    :save_and_restore | :place(_) => 0
-  }
-}
-
 // However a run's sweeps are split among calls, however often it's saved and restored, and whatever
 // is placed on the way, it ends as one that never paused.
 pub fn run_with_pauses(edit model: Model, steps: [Step], max_counts: Size) fails RestoreError {
+  proved require every step in steps { step is :train(_) | :place(_) | :save_and_restore }
   claim if (old model).is_restorable(max_counts) { succeeds }
   claim if succeeds and steps.sum(sweeps_in) <= Size.largest() {
     if trained_at_once(old model, steps.sum(sweeps_in)) returns whole { identical(model, whole) }
@@ -46,11 +63,7 @@ pub fn run_with_pauses(edit model: Model, steps: [Step], max_counts: Size) fails
     invariant identical((old model).after_sweeps(steps[..at].sum(sweeps_in)), model)
 
     proof sweeps_add_up(old model, steps[..at].sum(sweeps_in), sweeps_in(step))
-    match step {
-      :train(sweeps) => model.train(sweeps)
-      :save_and_restore => model = save_and_restore(model, max_counts)
-      :place(tokens) => _ = model.place(tokens)
-    }
+    _ = take_step(edit model, step, max_counts)
   }
 }
 
@@ -61,33 +74,15 @@ proof fn sweeps_add_up(model: Model, first: Int, second: Int) {
   }
 }
 
-pub type Change = train(Size) | add(List<List<Text>>, List<Anchor>) | merge(Int, Int)
-
-// Returns the model after a change, which it may have refused.
-fn changed(model: Model, change: Change) -> Model {
-  var next = copy model
-  match change {
-    :train(sweeps) => next.train(sweeps)
-    :add(documents, anchors) => _ = next.add(documents, anchors) catch _ { return next }
-    :merge(from, into) => next.merge(from, into) catch _ {}
-  }
-
-  next
-}
-
 // The same additions, merges and sweeps end in the same model, wherever it's saved and restored on
-// the way. A step that's none saves and restores `paused` alone.
-pub fn grow_with_pauses(edit paused: Model, edit whole: Model, steps: [Change?], max_counts: Size)
+// the way. Only `paused` is saved and restored.
+pub fn grow_with_pauses(edit paused: Model, edit whole: Model, steps: [Step], max_counts: Size)
     fails RestoreError {
   claim if identical(old paused, old whole) { identical(paused, whole) }
 
   for step in steps {
-    if step is some(change) {
-      paused = changed(paused, change)
-      whole = changed(whole, change)
-    } else {
-      paused = save_and_restore(paused, max_counts)
-    }
+    _ = take_step(edit paused, step, max_counts)
+    if step is not :save_and_restore { _ = take_step(edit whole, step, max_counts) }
   }
 }
 
@@ -97,21 +92,18 @@ pub fn grow_in_batches(
   edit input: Input,
   options: Options,
   take rng: random.Rng,
-  changes: [Change],
-) -> Model fails BadAnchor {
+  steps: [Step],
+  max_counts: Size,
+) -> Model fails BadAnchor | RestoreError {
   claim if succeeds { result.is_of(input.documents, input.rules) }
 
   input.rules = Rules.of(options)
   var model = Model.new(input.documents, options, rng)
-  for change in changes {
-    match change {
-      :train(sweeps) => model.train(sweeps)
-      :add(documents, anchors) => {
-        _ = model.add(documents, anchors) catch _ { continue }
-        input.documents.extend(documents)
-        input.rules.anchors.extend(anchors)
-      }
-      :merge(from, into) => model.merge(from, into) catch _ {}
+  for step in steps {
+    is_accepted = take_step(edit model, step, max_counts)
+    if is_accepted and step is :add(documents, anchors) {
+      input.documents.extend(documents)
+      input.rules.anchors.extend(anchors)
     }
   }
 
