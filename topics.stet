@@ -57,7 +57,7 @@ pub data Topic {
   is_incoherent: Bool,
 }
 
-// Why a run that an earlier release saved refuses every addition.
+// Why a run from a release that had no `add` refuses every addition.
 pub data SavedByEarlierRelease {}
 
 SavedByEarlierRelease is Shown {
@@ -84,7 +84,7 @@ pub type Model {
   tally: Tally,
   priors: Priors,
   rng: random.Rng,
-  // This is none if an earlier release saved the run.
+  // This is none if the run is from a release that had no `add`.
   collection: Collection?,
   // How many sweeps it has been trained for. It stops at the largest Size, which no run could
   // reach, but forged bytes can claim.

@@ -12,7 +12,7 @@ import ./vocabulary { Vocabulary, are_distinct }
 
 const checksum_size = 4
 
-// Earlier releases had no upper limit, so a saved run may have more topics than a new model can.
+// A run from a release that had no limit on topics may have more of them than a new model can.
 pub type SavedTopicCount = Size where it >= 1
 
 pub data Snapshot {
@@ -29,7 +29,7 @@ pub data Snapshot {
 
 Snapshot is Bytes { is_saved = true }
 
-// Earlier releases saved no collection, and a run of theirs is saved again in their form.
+// A run from a release that had no `add` has no collection, and is saved again without one.
 pub data SavedRun { snapshot: Snapshot, collection: Collection? }
 
 pub type RestoreError = damaged | too_large

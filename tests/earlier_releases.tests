@@ -71,7 +71,7 @@ test "a run of sweeps, an addition and a merge gives the answers and bytes that 
   expect saved.size == 334 and saved.starts_with(from_hex("1f2d577a"))
 }
 
-test "a run that an earlier release saved refuses every addition, however often it's saved" {
+test "a run from a release that had no add refuses every addition, however often it's saved" {
   saved = from_hex(each(after_300_sweeps, before_additions))
   var model = Model.restore(saved)
   for _ in 0..2 {
@@ -85,7 +85,7 @@ test "a run that an earlier release saved refuses every addition, however often 
   expect "{SavedByEarlierRelease {}}".contains("an earlier release saved it")
 }
 
-test "a run that an earlier release saved can be merged, and still refuses additions" {
+test "a run from a release that had no add can be merged, and still refuses additions" {
   fresh =
     Model.new(samples.documents("a b | c d"), Options { topic_count: 2 }, random.new(each(1..=5)))
   var model =
