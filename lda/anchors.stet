@@ -32,6 +32,7 @@ pub fn by_word(vocabulary: Vocabulary, rules: Rules) -> List<Size?> fails BadAnc
 
   var topics: List<Size?> = List.filled(vocabulary.words.size, none)
   for at, anchor in rules.anchors {
+    // Each topic so far came from an earlier anchor, so a clash with it is a clash with that one.
     invariant every word, topic in topics {
       topic is none or any earlier in rules.anchors[..at] {
         vocabulary.id_of(earlier.word) == word and earlier.topic == topic
